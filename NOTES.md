@@ -1,0 +1,21 @@
+# Notes
+
+## Open questions about the spec
+- **Which shapes may wrap?** The spec says when to refuse, but not what to accept. Edges are joined
+  straight across, straight down, along the slant of a parallelogram, or around a hexagon. Any other
+  join is refused, even where a twisted one exists, as for a rectangle with an odd number of
+  staggered rows.
+- **May a custom row have a hole?** Here it can't: a row is one unbroken run of cells, or is empty.
+  A region can be any set of cells.
+- **What if a stamp is so large that it wraps onto itself?** The first cell to land is kept, and the
+  later ones are reported, apart from those that fell outside.
+
+## Rules that must always hold
+1. Every cell of my map has exactly one slot, and every slot belongs to a cell.
+2. If a cell is my neighbor, then I am its neighbor, across a wrapped edge too.
+3. Six turns give me back exactly the region that I had, and so does mirroring it twice.
+4. Each cell of a stamp is either written or reported to me, and the rest of my map is left alone.
+5. A map only wraps if its edges meet cell for cell.
+6. Converting a cell to staggered rows and columns, and back, gives me the same cell.
+7. A ring or a spiral never misses a cell or counts one twice, and a line never jumps over a cell of
+   the map.

@@ -3,7 +3,10 @@
 pub module
 
 import ./src/hex
+import ./src/stagger
 
 pub type Hex = hex.Hex
 pub type Direction = hex.Direction
 pub type Axis = hex.Axis
+pub type Stagger = stagger.Stagger
+pub type Staggered = stagger.Staggered

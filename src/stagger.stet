@@ -1,0 +1,43 @@
+// Converts between the two slanted axes and the staggered rows and columns of a printed map.
+
+import ./hex { Hex }
+
+// Says which rows are pushed half a cell to the right, or which columns half a cell down. Staggered
+// rows suit hexagons with a point at the top, and staggered columns suit those with a flat top.
+pub type Stagger = odd_rows | even_rows | odd_columns | even_columns
+
+// A cell as a column and a row. Which cell that is depends on the Stagger.
+pub data Staggered { column: Int, row: Int }
+
+pub fn Staggered.new(column: Int, row: Int) -> Staggered { Staggered { column, row } }
+
+pub fn Stagger.to_hex(self, cell: Staggered) -> Hex {
+  if @is_by_columns() {
+    Hex(cell.column, cell.row - @slant(cell.column))
+  } else {
+    Hex(cell.column - @slant(cell.row), cell.row)
+  }
+}
+
+pub fn Stagger.from_hex(self, cell: Hex) -> Staggered {
+  if @is_by_columns() {
+    Staggered { column: cell.q, row: cell.r + @slant(cell.q) }
+  } else {
+    Staggered { column: cell.q + @slant(cell.r), row: cell.r }
+  }
+}
+
+internal fn Stagger.is_by_columns(self) -> Bool { self is :odd_columns | :even_columns }
+
+// Returns how many whole cells the slanted axis has drifted by at this row or column.
+internal fn Stagger.slant(self, line: Int) -> Int {
+  match self {
+    :odd_rows | :odd_columns => line.floor_div(2)
+    :even_rows | :even_columns => line - line.floor_div(2)
+  }
+}
+
+pub proof fn conversions_undo_each_other(stagger: Stagger, cell: Hex, staggered: Staggered) {
+  claim stagger.to_hex(stagger.from_hex(cell)) == cell
+  claim stagger.from_hex(stagger.to_hex(staggered)) == staggered
+}

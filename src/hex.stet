@@ -38,6 +38,74 @@ pub fn Hex.distance_to(self, other: Hex) -> Int { other.minus(self).length() }
 // Returns the six cells that touch this one, clockwise from the east.
 pub fn Hex.neighbors(self) -> List<Hex> { Direction.all.map(direction => @step(direction)) }
 
+// Returns the cells that are exactly `radius` steps away, clockwise from the east.
+pub fn Hex.ring(self, radius: Size) -> List<Hex> {
+  var cells = List<Hex>()
+  @walk_ring(radius, cell => cells.push(cell))
+  cells
+}
+
+// Returns the cells that are at most `radius` steps away: this one, and then each ring in turn.
+pub fn Hex.spiral(self, radius: Size) -> List<Hex> {
+  var cells = List<Hex>()
+  for distance in 0..=radius { @walk_ring(distance, cell => cells.push(cell)) }
+  cells
+}
+
+internal fn Hex.walk_ring(self, radius: Size, visit: fn(Hex)) {
+  if radius == 0 { visit(self) }
+  for direction in Direction.all {
+    corner = @step(direction, radius)
+    along = direction.rotated(2)
+    for count in 0..radius { visit(corner.step(along, count)) }
+  }
+}
+
+// Returns the cells that a straight line passes, one for each step, including both ends. Where it
+// runs exactly between two cells, it takes the one with the greater r, or else the greater q, so
+// the way back has the same cells.
+pub fn Hex.line_to(self, end: Hex) -> List<Hex> { @line_preferring(end, _ => true) }
+
+// This is `line_to`, except that a tie goes the other way if its usual cell isn't wanted.
+internal fn Hex.line_preferring(self, end: Hex, is_wanted: fn(Hex) -> Bool) -> List<Hex> {
+  Bearing { length, corner, past_corner } = end.minus(self).bearing()
+  sideways = corner.rotated(2)
+
+  // The line is to the side of the cell's center by `error / (2 * length)` of a step.
+  var cells: List<Hex> = [self], cell = self, error = 0
+  for _ in 0..length {
+    cell = cell.step(corner)
+    error += 2 * past_corner
+    if error > length {
+      cell = cell.step(sideways)
+      error -= 2 * length
+    }
+
+    cells.push(if error == length { break_tie(cell, cell.step(sideways), is_wanted) } else { cell })
+  }
+
+  cells
+}
+
+fn break_tie(a: Hex, b: Hex, is_wanted: fn(Hex) -> Bool) -> Hex {
+  (usual, other) = if (a.r, a.q) > (b.r, b.q) { (a, b) } else { (b, a) }
+  if is_wanted(usual) { usual } else { other }
+}
+
+// Locates an offset by its ring, the last corner of that ring before it, and the steps from there.
+internal data Bearing { length: Int, corner: Direction, past_corner: Int }
+
+internal fn Hex.bearing(self) -> Bearing {
+  for corner in Direction.all {
+    turned = @rotated(-Int(corner))
+    if turned.q > 0 and turned.r >= 0 {
+      return Bearing { length: turned.q + turned.r, corner, past_corner: turned.r }
+    }
+  }
+
+  Bearing { length: 0, corner: :east, past_corner: 0 }  // Only (0, 0) has no direction.
+}
+
 // Turns clockwise around (0, 0), by 60 degrees for each turn. Negative turns go the other way.
 pub fn Hex.rotated(self, turns: Int = 1) -> Hex {
   match turns.floor_mod(6) {

@@ -28,3 +28,53 @@ test "a mirror keeps the coordinate that it's named for" {
   expect Hex(1, 2).mirrored(:r) == Hex(-3, 2)
   expect Hex(1, 2).mirrored(:s) == Hex(2, 1)
 }
+
+test "a ring starts in the east and goes clockwise" {
+  center = Hex(4, -7)
+  expect center.ring(0) == [center]
+  expect center.ring(1) == center.neighbors()
+  expect Hex(0, 0).ring(2)[..4] == [Hex(2, 0), Hex(1, 1), Hex(0, 2), Hex(-1, 2)]
+}
+
+test "a ring is a closed walk through all the cells at its distance" {
+  radius = each(1..=8)
+  center = Hex(4, -7)
+  ring = center.ring(radius)
+  expect ring.size == 6 * radius and Set.of(ring).size == ring.size
+  for index, cell in ring {
+    expect center.distance_to(cell) == radius
+    expect cell.distance_to(ring[(index + 1) % ring.size]) == 1
+  }
+}
+
+expect Hex(1, 2).spiral(0) == [Hex(1, 2)]
+expect Hex(1, 2).spiral(2) == Hex(1, 2).ring(0) + Hex(1, 2).ring(1) + Hex(1, 2).ring(2)
+
+expect Hex(1, 1).line_to(Hex(1, 1)) == [Hex(1, 1)]
+expect Hex(0, 0).line_to(Hex(3, 1)) == [Hex(0, 0), Hex(1, 0), Hex(1, 1), Hex(2, 1), Hex(3, 1)]
+expect Hex(0, 0).line_to(Hex(1, 1)) == [Hex(0, 0), Hex(0, 1), Hex(1, 1)]
+expect Hex(0, 0).line_to(Hex(-1, 2)) == [Hex(0, 0), Hex(0, 1), Hex(-1, 2)]
+
+test "each cell of a line is the nearest to its point on the true line" (q: i8, r: i8, far: i32) {
+  start = Hex(Int(far) << 20, far)
+  end = start.plus(Hex(q, r))
+  line = start.line_to(end)
+  steps = start.distance_to(end)
+  expect line.size == steps + 1 and line[0] == start and line[steps] == end
+  expect end.line_to(start) == line.reversed()
+
+  for index, cell in line {
+    expect index == 0 or cell.distance_to(line[index - 1]) == 1
+    offset = cell.minus(start)
+    point = Hex(Int(q) * index, Int(r) * index)
+    miss = squared_miss(offset, point, steps)
+    expect offset.neighbors().all(other => squared_miss(other, point, steps) >= miss)
+  }
+}
+
+// Returns the squared distance, as a ruler would measure it, from `cell * scale` to the point.
+fn squared_miss(cell: Hex, point: Hex, scale: Int) -> Int {
+  q = cell.q * scale - point.q
+  r = cell.r * scale - point.r
+  q * q + q * r + r * r
+}

@@ -3,6 +3,8 @@
 pub module
 
 import ./src/hex
+import ./src/rows
+import ./src/shape
 import ./src/stagger
 
 pub type Hex = hex.Hex
@@ -10,3 +12,8 @@ pub type Direction = hex.Direction
 pub type Axis = hex.Axis
 pub type Stagger = stagger.Stagger
 pub type Staggered = stagger.Staggered
+
+pub type Shape = shape.Shape
+pub type Pointing = shape.Pointing
+pub type Row = rows.Row
+pub type ShapeError = rows.ShapeError

@@ -1,0 +1,90 @@
+// The outline of a map: which cells it has, and which slot each of them is stored in.
+
+import ./hex { Hex }
+import ./rows { Row, Rows, ShapeError, checked_count }
+import ./stagger { Stagger }
+
+// A rectangle of staggered columns is one of staggered rows with q and r swapped, so it's kept that
+// way. The swap is a mirror, which leaves distances and neighbors as they were.
+pub type Shape { rows: Rows, is_by_columns: Bool = false }
+
+Shape is Equal
+
+// Says where a triangle's odd corner is, when the hexagons are drawn with a point at the top.
+pub type Pointing = up | down
+
+// Has the cells whose staggered column is in `0..width` and whose staggered row is in `0..height`.
+pub fn Shape.rectangle(width: Int, height: Int, stagger: Stagger = :odd_rows) -> Shape
+    fails ShapeError {
+  is_by_columns = stagger.is_by_columns()
+  length = checked_count(if is_by_columns { height } else { width })
+  lines = checked_count(if is_by_columns { width } else { height })
+  count = if length == 0 { 0 } else { lines }
+  Shape { rows: Rows(0, count, r => Row { start: -stagger.slant(r), length }), is_by_columns }
+}
+
+// Has `side` cells along each edge. Its top corner, or its top left one, is (0, 0).
+pub fn Shape.triangle(side: Int, pointing: Pointing = :down) -> Shape fails ShapeError {
+  Shape {
+    rows: Rows(0, side, r => match pointing {
+      :up => Row { start: -r, length: r + 1 }
+      :down => Row { start: 0, length: side - r }
+    }),
+  }
+}
+
+// Has the cells that are at most `radius` steps from (0, 0).
+pub fn Shape.hexagon(radius: Int) -> Shape fails ShapeError {
+  width = 2 * checked_count(radius) + 1
+  Shape {
+    rows: Rows(-radius, width, r => Row { start: -radius - min(r, 0), length: width - r.abs() }),
+  }
+}
+
+// Has the given rows, whose r goes up from `top`. A row may be empty.
+pub fn Shape.of_rows(rows: [Row], top: Int = 0) -> Shape fails ShapeError {
+  Shape { rows: Rows(top, rows.size, r => rows[r - top]) }
+}
+
+// Returns the number of cells, which is also the number of slots.
+pub fn Shape.size(self) -> Size { @rows.size }
+
+pub fn Shape.has(self, cell: Hex) -> Bool { @slot_of(cell) is not none }
+
+// Returns a cell's position in a flat list, in constant time, or none if it's off the map. Slots go
+// row by row, except that they go column by column in a rectangle of staggered columns.
+pub fn Shape.slot_of(self, cell: Hex) -> Size? {
+  claim if result is some(slot) { slot < @size() }
+
+  @rows.slot_of(@swapped(cell))
+}
+
+// Returns the cell that a slot belongs to, by a binary search of the rows.
+pub fn Shape.cell_at(self, slot: Int) -> Hex? {
+  claim (result is not none) == (0 <= slot < @size())
+  claim if result is some(cell) { @slot_of(cell) == slot }
+
+  @swapped(try @rows.cell_at(slot))
+}
+
+// Returns all the cells, in the order of their slots.
+pub fn Shape.cells(self) -> List<Hex> {
+  var cells = List<Hex>()
+  cells.reserve(@size())
+  @each((cell, _) => cells.push(cell))
+  cells
+}
+
+// Visits each cell with its slot, in the order of the slots. It stops if `visit` fails.
+pub fn Shape.each<E>(self, visit: fn(Hex, Size) fails E) fails E {
+  @rows.each((cell, slot) => visit(@swapped(cell), slot))
+}
+
+// Converts between the caller's coordinates and those of the rows, in either direction.
+fn Shape.swapped(self, cell: Hex) -> Hex {
+  if @is_by_columns { cell.mirrored(:s) } else { cell }
+}
+
+pub proof fn no_two_cells_share_a_slot(shape: Shape, a: Hex, b: Hex) {
+  claim if shape.has(a) and shape.slot_of(a) == shape.slot_of(b) { a == b }
+}

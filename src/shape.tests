@@ -1,0 +1,81 @@
+import ./stagger { Staggered }
+
+// Checks that the shape has just the cells that pass the test, and a slot of its own for each.
+fn expect_cells(shape: Shape, is_inside: fn(Hex) -> Bool) {
+  cells = shape.cells()
+  expect cells.size == shape.size() and cells.all(cell => is_inside(cell))
+  expect Hex(0, 0).spiral(14).all(cell => shape.has(cell) == is_inside(cell))
+  for slot, cell in cells {
+    expect shape.slot_of(cell) == slot and shape.cell_at(slot) == cell
+  }
+
+  expect shape.cell_at(-1) is none and shape.cell_at(shape.size()) is none
+}
+
+test "a rectangle has the cells of its staggered rows and columns" {
+  width = each(0..=4)
+  height = each(0..=4)
+  stagger = each(Stagger.all)
+  shape = Shape.rectangle(width, height, stagger)
+  expect shape.size() == width * height
+  expect_cells(shape, cell => {
+    Staggered { column, row } = stagger.from_hex(cell)
+    0 <= column < width and 0 <= row < height
+  })
+}
+
+test "a rectangle's slots follow its staggered rows or columns" {
+  cell = Staggered { column: 3, row: 1 }
+  expect Shape.rectangle(5, 4, :even_rows).slot_of(Stagger.even_rows.to_hex(cell)) == 1 * 5 + 3
+  expect Shape.rectangle(5, 4, :odd_columns).slot_of(Stagger.odd_columns.to_hex(cell)) == 3 * 4 + 1
+}
+
+test "a triangle has three straight sides" {
+  side = each(0..=6)
+  expect_cells(Shape.triangle(side), cell => cell.q >= 0 and cell.r >= 0 and cell.s() > -side)
+  expect_cells(Shape.triangle(side, :up), cell => cell.q <= 0 and cell.s() <= 0 and cell.r < side)
+}
+
+test "a hexagon has the cells within its radius" {
+  radius = each(0..=6)
+  expect_cells(Shape.hexagon(radius), cell => cell.length() <= radius)
+}
+
+type Small = Int where -4 <= it <= 4
+
+test "custom rows have the cells that were asked for" (runs: List<(Small, Small)>, top: Small) {
+  rows = runs.map(((start, length)) => Row { start, length: length.abs() })
+  expect_cells(Shape.of_rows(rows, top), cell => {
+    rows.get(cell.r - top) is some(row) and row.start <= cell.q < row.start + row.length
+  })
+}
+
+test "a negative size is refused" {
+  expect Shape.rectangle(-1, 3) fails :negative_size(-1)
+  expect Shape.rectangle(0, -2) fails :negative_size(-2)
+  expect Shape.triangle(-3) fails :negative_size(-3)
+  expect Shape.hexagon(-1) fails :negative_size(-1)
+  expect Shape.of_rows([Row { start: 0, length: -4 }]) fails :negative_size(-4)
+}
+
+test "a shape that no list could hold is refused" {
+  huge = each(1 << 40, Int.max_value())
+  expect Shape.rectangle(huge, huge) fails :too_large
+  expect Shape.triangle(huge) fails :too_large
+  expect Shape.hexagon(huge) fails :too_large
+}
+
+test "a shape may reach the limits, but not pass them" {
+  limit = 1 << 48
+  expect Shape.rectangle(1 << 47, 2).cell_at(limit - 1) == Hex((1 << 47) - 1, 1)
+  expect Shape.rectangle((1 << 47) + 1, 2) fails :too_large
+  expect Shape.of_rows([Row { start: limit, length: 1 }], -limit).cells() == [Hex(limit, -limit)]
+  expect Shape.of_rows([Row { start: limit, length: 2 }]) fails :too_large
+  expect Shape.of_rows([Row { start: Int.min_value(), length: 1 }]) fails :too_large
+  expect Shape.of_rows([Row { start: 0, length: 1 }], Int.max_value()) fails :too_large
+}
+
+test "a cell at the end of Int's range is just off the map" {
+  cell = Hex(each(Int.min_value(), 0, Int.max_value()), each(Int.min_value(), Int.max_value()))
+  expect not Shape.hexagon(2).has(cell) and not Shape.rectangle(3, 3, :odd_columns).has(cell)
+}

@@ -2,6 +2,7 @@
 
 pub module
 
+import ./src/grid
 import ./src/hex
 import ./src/rows
 import ./src/shape
@@ -17,3 +18,7 @@ pub type Shape = shape.Shape
 pub type Pointing = shape.Pointing
 pub type Row = rows.Row
 pub type ShapeError = rows.ShapeError
+pub type OffMap = shape.OffMap
+
+pub type Grid<T: Owned> = grid.Grid<T>
+pub type WrongCount = grid.WrongCount

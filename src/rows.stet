@@ -105,6 +105,22 @@ internal fn Rows.each<E>(self, visit: fn(Hex, Size) fails E) fails E {
   }
 }
 
+internal fn Rows.map<T: Owned, E>(self, convert: fn(Hex, Size) -> T fails E) -> List<T> fails E {
+  claim if succeeds { result.size == @size }
+
+  var values = List<T>()
+  values.reserve(@size)
+  for index, span in @spans {
+    invariant values.size == if index < @spans.size { @spans[index].first_slot } else { @size }
+
+    for along in 0..span.length {
+      values.push(convert(Hex(span.start + along, @top + index), span.first_slot + along))
+    }
+  }
+
+  values
+}
+
 internal spec fn Rows.holds(self, cell: Hex) -> Bool {
   0 <= cell.r - @top < @spans.size
     and 0 <= cell.q - @spans[cell.r - @top].start < @spans[cell.r - @top].length

@@ -10,6 +10,13 @@ pub type Shape { rows: Rows, is_by_columns: Bool = false }
 
 Shape is Equal
 
+// A call needed a cell of the map, and was given this one.
+pub data OffMap { cell: Hex }
+
+OffMap is Shown {
+  fn text(self) -> Text { "{@cell} is off the map" }
+}
+
 // Says where a triangle's odd corner is, when the hexagons are drawn with a point at the top.
 pub type Pointing = up | down
 
@@ -68,11 +75,11 @@ pub fn Shape.cell_at(self, slot: Int) -> Hex? {
 }
 
 // Returns all the cells, in the order of their slots.
-pub fn Shape.cells(self) -> List<Hex> {
-  var cells = List<Hex>()
-  cells.reserve(@size())
-  @each((cell, _) => cells.push(cell))
-  cells
+pub fn Shape.cells(self) -> List<Hex> { @map((cell, _) => cell) }
+
+// Returns what `convert` makes of each cell and its slot, in the order of the slots.
+internal fn Shape.map<T: Owned, E>(self, convert: fn(Hex, Size) -> T fails E) -> List<T> fails E {
+  @rows.map((cell, slot) => convert(@swapped(cell), slot))
 }
 
 // Visits each cell with its slot, in the order of the slots. It stops if `visit` fails.

@@ -5,6 +5,7 @@ pub module
 import ./src/grid
 import ./src/hex
 import ./src/rows
+import ./src/seams
 import ./src/shape
 import ./src/stagger
 
@@ -19,6 +20,8 @@ pub type Pointing = shape.Pointing
 pub type Row = rows.Row
 pub type ShapeError = rows.ShapeError
 pub type OffMap = shape.OffMap
+pub type Wrap = seams.Wrap
+pub type WrapError = seams.WrapError
 
 pub type Grid<T: Owned> = grid.Grid<T>
 pub type WrongCount = grid.WrongCount

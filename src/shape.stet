@@ -2,11 +2,13 @@
 
 import ./hex { Hex }
 import ./rows { Row, Rows, ShapeError, checked_count }
+import ./seams { Seams, Wrap, WrapError }
 import ./stagger { Stagger }
 
 // A rectangle of staggered columns is one of staggered rows with q and r swapped, so it's kept that
 // way. The swap is a mirror, which leaves distances and neighbors as they were.
-pub type Shape { rows: Rows, is_by_columns: Bool = false }
+pub type Shape { rows: Rows, is_by_columns: Bool = false, seams: Seams = Seams {} }
+  claim @seams.fit(@rows)
 
 Shape is Equal
 
@@ -53,17 +55,37 @@ pub fn Shape.of_rows(rows: [Row], top: Int = 0) -> Shape fails ShapeError {
   Shape { rows: Rows(top, rows.size, r => rows[r - top]) }
 }
 
+// Returns this shape with the given edges joined, in place of any that were. Every lookup in it
+// then accepts a cell beyond those edges, as another name for the cell that it wraps to.
+pub fn Shape.wrapped(self, wrap: Wrap) -> Shape fails WrapError {
+  wrap_of_rows: Wrap = match wrap {
+    :left_right if @is_by_columns => :top_bottom
+    :top_bottom if @is_by_columns => :left_right
+    else => wrap
+  }
+
+  Shape { ..self, seams: Seams(@rows, wrap_of_rows) }
+}
+
 // Returns the number of cells, which is also the number of slots.
 pub fn Shape.size(self) -> Size { @rows.size }
 
 pub fn Shape.has(self, cell: Hex) -> Bool { @slot_of(cell) is not none }
+
+// Returns the map's own name for a cell, which only differs if the cell is beyond a joined edge. It
+// returns none if the cell is off the map.
+pub fn Shape.locate(self, cell: Hex) -> Hex? {
+  swapped = @swapped(cell)
+  if @rows.has(swapped) { cell } else { @swapped(try @seams.fold(@rows, swapped)) }
+}
 
 // Returns a cell's position in a flat list, in constant time, or none if it's off the map. Slots go
 // row by row, except that they go column by column in a rectangle of staggered columns.
 pub fn Shape.slot_of(self, cell: Hex) -> Size? {
   claim if result is some(slot) { slot < @size() }
 
-  @rows.slot_of(@swapped(cell))
+  swapped = @swapped(cell)
+  @rows.slot_of(swapped) else @rows.slot_of(try @seams.fold(@rows, swapped))
 }
 
 // Returns the cell that a slot belongs to, by a binary search of the rows.
@@ -93,5 +115,15 @@ fn Shape.swapped(self, cell: Hex) -> Hex {
 }
 
 pub proof fn no_two_cells_share_a_slot(shape: Shape, a: Hex, b: Hex) {
-  claim if shape.has(a) and shape.slot_of(a) == shape.slot_of(b) { a == b }
+  claim if shape.has(a) and shape.slot_of(a) == shape.slot_of(b) {
+    shape.locate(a) == shape.locate(b)
+  }
+}
+
+pub proof fn a_located_cell_owns_its_slot(shape: Shape, cell: Hex) {
+  claim if shape.slot_of(cell) is some(slot) {
+    shape.cell_at(slot) == shape.locate(cell)
+  } else {
+    shape.locate(cell) is none
+  }
 }

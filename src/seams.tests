@@ -1,0 +1,77 @@
+import ./rows { Row }
+import ./shape { Shape }
+import ./stagger { Stagger, Staggered }
+
+test "a rectangle wraps by its staggered rows and columns, unless their count is odd" {
+  width = each(1..=4)
+  height = each(1..=4)
+  stagger = each(Stagger.all)
+  wrap = each(Wrap.all)
+  plain = Shape.rectangle(width, height, stagger)
+  wraps_columns = wrap is not :top_bottom
+  wraps_rows = wrap is not :left_right
+
+  is_refused = match stagger {
+    :odd_rows | :even_rows => wraps_rows and height % 2 == 1
+    :odd_columns | :even_columns => wraps_columns and width % 2 == 1
+  }
+
+  if is_refused {
+    expect plain.wrapped(wrap) fails :misaligned_edges
+    return
+  }
+
+  shape = plain.wrapped(wrap)
+  expect shape.cells() == plain.cells()
+  for cell in Hex(0, 0).spiral(10) {
+    Staggered { column, row } = stagger.from_hex(cell)
+    home = stagger.to_hex(Staggered {
+      column: if wraps_columns { column.floor_mod(width) } else { column },
+      row: if wraps_rows { row.floor_mod(height) } else { row },
+    })
+
+    expect shape.slot_of(cell) == plain.slot_of(home) and shape.locate(cell) == plain.locate(home)
+  }
+}
+
+test "a parallelogram wraps along its two axes" {
+  width = each(1..=4)
+  height = each(3..=5)
+  shape =
+    Shape.of_rows(List.filled(height, Row { start: 2, length: width }), -1).wrapped(:all_edges)
+
+  for cell in Hex(0, 0).spiral(10) {
+    expect shape.locate(cell)
+      == Hex((cell.q - 2).floor_mod(width) + 2, (cell.r + 1).floor_mod(height) - 1)
+  }
+}
+
+test "custom rows that spell a rectangle wrap as it does" {
+  rows = [0, 0, -1, -1].map(start => Row { start, length: 5 })
+  wrap = each(Wrap.all)
+  expect Shape.of_rows(rows).wrapped(wrap) == Shape.rectangle(5, 4).wrapped(wrap)
+  expect Shape.of_rows(rows[..3]).wrapped(:top_bottom) fails :misaligned_edges
+}
+
+test "rows of different lengths can only join a top and a bottom that match" {
+  barrel = [(0, 2), (-1, 3), (-2, 4), (-1, 2)].map(((start, length)) => Row { start, length })
+  expect Shape.of_rows(barrel).wrapped(:top_bottom).locate(Hex(-2, 4)) == Hex(0, 0)
+  expect Shape.of_rows(barrel).wrapped(each(Wrap.left_right, Wrap.all_edges)) fails :unequal_edges
+  expect Shape.of_rows(barrel[..3]).wrapped(:top_bottom) fails :unequal_edges
+}
+
+test "a triangle doesn't wrap" {
+  triangle = Shape.triangle(each(2..=7), each(:up, :down))
+  expect triangle.wrapped(each(Wrap.all)) fails :unequal_edges
+}
+
+expect Shape.rectangle(0, 4).wrapped(:left_right) fails :no_cells
+
+test "a cell at the end of Int's range wraps like any other" {
+  far = Hex(Int.max_value(), Int.min_value())
+  shape = Shape.rectangle(2, 2).wrapped(:all_edges)
+  expect shape.locate(far) == Hex(1, 0)
+  expect Shape.rectangle(6, 2).wrapped(:left_right).locate(Hex(Int.min_value(), 1)) == Hex(4, 1)
+  expect Shape.rectangle(6, 2).wrapped(:left_right).locate(far) is none
+  expect Shape.rectangle(6, 2).wrapped(:top_bottom).locate(far) is none
+}

@@ -2,6 +2,7 @@
 // without turning, and a cell in any other tile stands for the same cell in this one.
 
 import ./hex { Hex }
+import ./honeycomb { Honeycomb }
 import ./rows { Coordinate, Rows }
 
 // Says which edges of a map are joined.
@@ -19,18 +20,21 @@ WrapError is Shown {
   }
 }
 
+internal type Seams = open | straight(Straight) | hexagonal(Honeycomb)
+
 // If there's a width, each row repeats after that many cells. If there's a shift, the top row
 // repeats below the bottom one, with that added to its q.
-internal data Seams { width: Coordinate? = none, shift: Coordinate? = none }
+internal data Straight { width: Coordinate?, shift: Coordinate? }
 
 internal fn Seams.new(rows: Rows, wrap: Wrap) -> Seams fails WrapError {
   claim if succeeds { result.fit(rows) }
 
   if rows.size == 0 { fail :no_cells }
-  Seams {
+  if wrap is :all_edges and Honeycomb.of(rows) is some(honeycomb) { return :hexagonal(honeycomb) }
+  :straight(Straight {
     width: if wrap is :top_bottom { none } else { common_width(rows) },
     shift: if wrap is :left_right { none } else { vertical_shift(rows) },
-  }
+  })
 }
 
 fn common_width(rows: Rows) -> Coordinate fails WrapError {
@@ -55,9 +59,17 @@ fn vertical_shift(rows: Rows) -> Coordinate fails WrapError {
   fail :misaligned_edges
 }
 
-// Returns the cell of the rows that this one stands for, if there is one. It works in i128, so that
-// any Hex can be looked up.
+// Returns the cell of the rows that one outside them stands for, if there is one.
 internal fn Seams.fold(self, rows: Rows, cell: Hex) -> Hex? {
+  match self {
+    :open => none
+    :straight(straight) => straight.fold(rows, cell)
+    :hexagonal(honeycomb) => honeycomb.fold(cell)
+  }
+}
+
+// This works in i128, so that any Hex can be looked up.
+fn Straight.fold(self, rows: Rows, cell: Hex) -> Hex? {
   var q = i128(cell.q), index = i128(cell.r) - rows.top
   if @shift is some(shift) {
     q -= index.floor_div(rows.spans.size) * shift
@@ -73,6 +85,14 @@ internal fn Seams.fold(self, rows: Rows, cell: Hex) -> Hex? {
 
 // Whether the joined edges meet cell for cell.
 internal spec fn Seams.fit(self, rows: Rows) -> Bool {
+  match self {
+    :open => true
+    :straight(straight) => straight.fits(rows)
+    :hexagonal(honeycomb) => honeycomb.fits(rows)
+  }
+}
+
+spec fn Straight.fits(self, rows: Rows) -> Bool {
   (if @width is some(width) {
     width > 0 and every span in rows.spans { span.length == width }
   })

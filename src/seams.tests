@@ -16,7 +16,8 @@ test "a rectangle wraps by its staggered rows and columns, unless their count is
     :odd_columns | :even_columns => wraps_columns and width % 2 == 1
   }
 
-  if is_refused {
+  // A single cell is also a hexagon, whose six sides do meet.
+  if is_refused and (width, height, wrap) != (1, 1, :all_edges) {
     expect plain.wrapped(wrap) fails :misaligned_edges
     return
   }

@@ -7,7 +7,7 @@ import ./stagger { Stagger }
 
 // A rectangle of staggered columns is one of staggered rows with q and r swapped, so it's kept that
 // way. The swap is a mirror, which leaves distances and neighbors as they were.
-pub type Shape { rows: Rows, is_by_columns: Bool = false, seams: Seams = Seams {} }
+pub type Shape { rows: Rows, is_by_columns: Bool = false, seams: Seams = :open }
   claim @seams.fit(@rows)
 
 Shape is Equal

@@ -1,0 +1,34 @@
+import ./rows { Row }
+import ./shape { Shape }
+
+test "every copy of a hexagon stands for the original, cell for cell" {
+  radius = each(0..=6)
+  shape = Shape.hexagon(radius).wrapped(:all_edges)
+  x = each(-1 << 57, -3, -2, -1, 0, 1, 2, 1000)
+  y = each(-1000, -2, -1, 0, 1, 2, 3, 1 << 57)
+  center = Hex(x * (2 * radius + 1) + y * radius, y * (radius + 1) - x * radius)
+  for slot, cell in shape.cells() {
+    expect shape.locate(center.plus(cell)) == cell and shape.slot_of(center.plus(cell)) == slot
+  }
+}
+
+test "any cell at all is on a wrapped hexagon" (cell: Hex, radius: u8) {
+  shape = Shape.hexagon(radius).wrapped(:all_edges)
+  expect shape.locate(cell) is some(home) and home.length() <= radius
+}
+
+test "custom rows that spell a hexagon wrap around their own center" {
+  rows = [(10, 2), (9, 3), (9, 2)].map(((start, length)) => Row { start, length })
+  expect Shape.of_rows(rows, 4).wrapped(:all_edges).locate(Hex(12, 5)) == Hex(9, 6)
+}
+
+test "a hexagon with a row out of place doesn't wrap" {
+  rows = [(10, 2), (9, 3), (10, 2)].map(((start, length)) => Row { start, length })
+  expect Shape.of_rows(rows).wrapped(:all_edges) fails :unequal_edges
+}
+
+test "a hexagon wraps on all its sides or on none" {
+  hexagon = Shape.hexagon(each(1..=5))
+  expect hexagon.wrapped(:left_right) fails :unequal_edges
+  expect hexagon.wrapped(:top_bottom) fails :misaligned_edges
+}

@@ -2,9 +2,10 @@
 // every side is joined to the opposite one.
 
 import ./hex { Hex }
-import ./rows { Count, Rows }
+import ./rows { Count, Rows, limit }
 
 internal data Honeycomb { center: Hex, radius: Count }
+  where -limit <= center.q <= limit and -limit <= center.r <= limit
 
 // Returns none unless the rows are a hexagon, which may be centered anywhere.
 internal fn Honeycomb.of(rows: Rows) -> Honeycomb? {
@@ -23,6 +24,12 @@ internal fn Honeycomb.of(rows: Rows) -> Honeycomb? {
 
 // Returns the cell of the hexagon that this one stands for.
 internal fn Honeycomb.fold(self, cell: Hex) -> Hex {
+  claim never panics
+  claim reach(result.q - @center.q, result.r - @center.r) <= @radius
+  claim if reach(cell.q - @center.q, cell.r - @center.r) <= @radius + 1 {
+    @is_period(cell.q - result.q, cell.r - result.r)
+  }
+
   q = i128(cell.q) - @center.q
   r = i128(cell.r) - @center.r
 
@@ -33,18 +40,30 @@ internal fn Honeycomb.fold(self, cell: Hex) -> Hex {
 
 // Takes whole copies of the hexagon off an offset, to leave one of at most `2 * radius + 1` steps.
 fn Honeycomb.brought_near(self, q: i128, r: i128) -> Hex {
+  require -(1 << 64) <= q <= 1 << 64, -(1 << 64) <= r <= 1 << 64
+
+  claim never panics
+  claim reach(result.q, result.r) <= 2 * @radius + 1
+
   // This solves `(q, r) == x * a + y * b`, and rounds x and y to the nearest whole numbers.
   a = @period()
   b = a.rotated()
   area = i128(a.q) * b.r - i128(a.r) * b.q
   x = (q * b.r - r * b.q + area / 2).floor_div(area)
   y = (r * a.q - q * a.r + area / 2).floor_div(area)
+  proof remainder_is_near(@radius, q, r, x, y)
   Hex(Int(q - x * a.q - y * b.q), Int(r - x * a.r - y * b.r))
 }
 
 // Returns the shortest offset that leads to the same cell, given one of at most `2 * radius + 1`
 // steps. Such an offset ends in the hexagon itself or in one of the six copies around it.
 internal fn Honeycomb.shortest(self, offset: Hex) -> Hex {
+  proved require reach(offset.q, offset.r) <= 2 * @radius + 1
+
+  claim never panics
+  claim reach(result.q, result.r) <= @radius
+  claim @is_period(offset.q - result.q, offset.r - result.r)
+
   if offset.length() <= @radius { return offset }
   for turns in 0..6 {
     inside = offset.minus(@period().rotated(turns))
@@ -57,6 +76,21 @@ internal fn Honeycomb.shortest(self, offset: Hex) -> Hex {
 // Returns the offset to one of the six nearest copies. Turning it gives the others.
 fn Honeycomb.period(self) -> Hex { Hex(2 * @radius + 1, -@radius) }
 
+// Whether an offset is that of the hexagon itself or of one of the six nearest copies.
+spec fn Honeycomb.is_period(self, q: Int, r: Int) -> Bool {
+  long = 2 * @radius + 1
+  (q == 0 and r == 0)
+    or (q == long and r == -@radius)
+    or (q == -long and r == @radius)
+    or (q == @radius and r == @radius + 1)
+    or (q == -@radius and r == -@radius - 1)
+    or (q == -@radius - 1 and r == long)
+    or (q == @radius + 1 and r == -long)
+}
+
+// This is `Hex.length`, for numbers of any size.
+spec fn reach(q: Int, r: Int) -> Int { max(max(max(q, -q), max(r, -r)), max(q + r, -q - r)) }
+
 internal spec fn Honeycomb.fits(self, rows: Rows) -> Bool {
   rows.spans.size == 2 * @radius + 1
     and @center.r == rows.top + @radius
@@ -64,4 +98,42 @@ internal spec fn Honeycomb.fits(self, rows: Rows) -> Bool {
       span.start == @center.q - min(index, @radius)
         and span.length == rows.spans.size - (index - @radius).abs()
     }
+}
+
+internal proof fn Honeycomb.leads_back(self, rows: Rows, from: Hex, step: Hex, to: Hex) {
+  require @fits(rows), rows.holds(from), step.length() == 1, @fold(from.plus(step)) == to
+
+  claim @fold(to.minus(step)) == from
+  claim if rows.holds(to.minus(step)) { to.minus(step) == from }
+}
+
+// Rounding leaves at most half of each period, and those two halves add up to a short offset.
+proof fn remainder_is_near(n: Int, q: Int, r: Int, x: Int, y: Int) {
+  spec area = (2 * n + 1) * (n + 1) + n * n
+  spec left_q = q - x * (2 * n + 1) - y * n
+  spec left_r = r + x * n - y * (n + 1)
+
+  require n >= 0
+  require x == (q * (n + 1) - r * n + area / 2).floor_div(area)
+  require y == (r * (2 * n + 1) + q * n + area / 2).floor_div(area)
+
+  claim reach(left_q, left_r) <= 2 * n + 1
+
+  u = q * (n + 1) - r * n - x * area
+  v = r * (2 * n + 1) + q * n - y * area
+  prove -area <= 2 * u <= area and -area <= 2 * v <= area
+  mix_is_small(area, u, v, 2 * n + 1, n, left_q)
+  mix_is_small(area, -u, v, n, n + 1, left_r)
+  mix_is_small(area, u, v, n + 1, 2 * n + 1, left_q + left_r)
+}
+
+proof fn mix_is_small(area: Int, u: Int, v: Int, a: Int, b: Int, mix: Int) {
+  require area > 0, a >= 0, b >= 0, -area <= 2 * u <= area, -area <= 2 * v <= area
+  require mix * area == u * a + v * b
+
+  claim -(a + b) <= 2 * mix <= a + b
+
+  prove -area * a <= 2 * u * a <= area * a
+  prove -area * b <= 2 * v * b <= area * b
+  prove -(a + b) * area <= 2 * mix * area <= (a + b) * area
 }

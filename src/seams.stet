@@ -59,8 +59,20 @@ fn vertical_shift(rows: Rows) -> Coordinate fails WrapError {
   fail :misaligned_edges
 }
 
+// Returns the cell of the rows that this one is or stands for, if there is one.
+internal fn Seams.locate(self, rows: Rows, cell: Hex) -> Hex? {
+  proved require @fit(rows)
+
+  claim never panics
+  claim if result is some(home) { rows.holds(home) }
+
+  if rows.has(cell) { cell } else { @fold(rows, cell) }
+}
+
 // Returns the cell of the rows that one outside them stands for, if there is one.
 internal fn Seams.fold(self, rows: Rows, cell: Hex) -> Hex? {
+  proved require @fit(rows)
+
   match self {
     :open => none
     :straight(straight) => straight.fold(rows, cell)
@@ -70,6 +82,10 @@ internal fn Seams.fold(self, rows: Rows, cell: Hex) -> Hex? {
 
 // This works in i128, so that any Hex can be looked up.
 fn Straight.fold(self, rows: Rows, cell: Hex) -> Hex? {
+  proved require @fits(rows)
+
+  claim never panics
+
   var q = i128(cell.q), index = i128(cell.r) - rows.top
   if @shift is some(shift) {
     q -= index.floor_div(rows.spans.size) * shift
@@ -101,4 +117,25 @@ spec fn Straight.fits(self, rows: Rows) -> Bool {
         and rows.spans[0].length == rows.spans[rows.spans.size - 1].length
         and -1 <= rows.spans[0].start + shift - rows.spans[rows.spans.size - 1].start <= 0
     }
+}
+
+internal proof fn Seams.leads_back(self, rows: Rows, from: Hex, step: Hex, to: Hex) {
+  require @fit(rows), rows.holds(from), step.length() == 1, @locate(rows, from.plus(step)) == to
+
+  claim @locate(rows, to.minus(step)) == from
+
+  if not rows.holds(from.plus(step)) {
+    match self {
+      :open => {}
+      :straight(straight) => straight.leads_back(rows, from, step, to)
+      :hexagonal(honeycomb) => honeycomb.leads_back(rows, from, step, to)
+    }
+  }
+}
+
+proof fn Straight.leads_back(self, rows: Rows, from: Hex, step: Hex, to: Hex) {
+  require @fits(rows), rows.holds(from), step.length() == 1, @fold(rows, from.plus(step)) == to
+
+  claim @fold(rows, to.minus(step)) == from
+  claim if rows.holds(to.minus(step)) { to.minus(step) == from }
 }

@@ -1,6 +1,6 @@
 // The outline of a map: which cells it has, and which slot each of them is stored in.
 
-import ./hex { Hex }
+import ./hex { Direction, Hex }
 import ./rows { Row, Rows, ShapeError, checked_count }
 import ./seams { Seams, Wrap, WrapError }
 import ./stagger { Stagger }
@@ -58,6 +58,11 @@ pub fn Shape.of_rows(rows: [Row], top: Int = 0) -> Shape fails ShapeError {
 // Returns this shape with the given edges joined, in place of any that were. Every lookup in it
 // then accepts a cell beyond those edges, as another name for the cell that it wraps to.
 pub fn Shape.wrapped(self, wrap: Wrap) -> Shape fails WrapError {
+  claim if succeeds { result.rows == @rows }
+  claim if succeeds and wrap is :all_edges {
+    every cell: Hex { result.locate(cell) is not none }
+  }
+
   wrap_of_rows: Wrap = match wrap {
     :left_right if @is_by_columns => :top_bottom
     :top_bottom if @is_by_columns => :left_right
@@ -75,13 +80,16 @@ pub fn Shape.has(self, cell: Hex) -> Bool { @slot_of(cell) is not none }
 // Returns the map's own name for a cell, which only differs if the cell is beyond a joined edge. It
 // returns none if the cell is off the map.
 pub fn Shape.locate(self, cell: Hex) -> Hex? {
-  swapped = @swapped(cell)
-  if @rows.has(swapped) { cell } else { @swapped(try @seams.fold(@rows, swapped)) }
+  claim never panics
+  claim if result is some(home) { @rows.holds(@swapped(home)) }
+
+  @swapped(try @seams.locate(@rows, @swapped(cell)))
 }
 
 // Returns a cell's position in a flat list, in constant time, or none if it's off the map. Slots go
 // row by row, except that they go column by column in a rectangle of staggered columns.
 pub fn Shape.slot_of(self, cell: Hex) -> Size? {
+  claim never panics
   claim if result is some(slot) { slot < @size() }
 
   swapped = @swapped(cell)
@@ -109,9 +117,42 @@ pub fn Shape.each<E>(self, visit: fn(Hex, Size) fails E) fails E {
   @rows.each((cell, slot) => visit(@swapped(cell), slot))
 }
 
+// Returns the cell that's one step away, or none if either cell is off the map.
+pub fn Shape.neighbor(self, cell: Hex, direction: Direction) -> Hex? {
+  claim never panics
+
+  @locate((try @locate(cell)).step(direction))
+}
+
+// Returns the other cells that touch this one, clockwise from the east. On a wrapped map that's so
+// narrow that a cell lies in two directions, it's listed once.
+pub fn Shape.neighbors(self, cell: Hex) -> List<Hex> {
+  claim every other: Hex { result.has(other) == @touches(cell, other, Direction.all) }
+
+  home = @locate(cell) else return []
+  var cells = List<Hex>()
+  cells.reserve(6)
+  for done, direction in Direction.all {
+    invariant every other: Hex {
+      cells.has(other) == @touches(cell, other, Direction.all[..done])
+    }
+
+    if @locate(home.step(direction)) is some(next) and next != home and not cells.has(next) {
+      cells.push(next)
+    }
+  }
+
+  cells
+}
+
 // Converts between the caller's coordinates and those of the rows, in either direction.
 fn Shape.swapped(self, cell: Hex) -> Hex {
   if @is_by_columns { cell.mirrored(:s) } else { cell }
+}
+
+// Whether `other` is a different cell of the map that's one step away in one of the directions.
+pub spec fn Shape.touches(self, cell: Hex, other: Hex, directions: [Direction]) -> Bool {
+  @locate(cell) != other and any direction in directions { @neighbor(cell, direction) == other }
 }
 
 pub proof fn no_two_cells_share_a_slot(shape: Shape, a: Hex, b: Hex) {
@@ -125,5 +166,33 @@ pub proof fn a_located_cell_owns_its_slot(shape: Shape, cell: Hex) {
     shape.cell_at(slot) == shape.locate(cell)
   } else {
     shape.locate(cell) is none
+  }
+}
+
+pub proof fn a_neighbor_leads_back(shape: Shape, cell: Hex, direction: Direction) {
+  claim if shape.neighbor(cell, direction) is some(next) {
+    shape.neighbor(next, direction.opposite()) == shape.locate(cell)
+  }
+
+  if shape.locate(cell) is some(home) and shape.neighbor(cell, direction) is some(next) {
+    step = shape.swapped(direction.offset())
+    prove step.length() == 1
+    prove shape.swapped(home.step(direction)) == shape.swapped(home).plus(step)
+    prove shape.swapped(next.step(direction.opposite())) == shape.swapped(next).minus(step)
+    shape.seams.leads_back(shape.rows, shape.swapped(home), step, shape.swapped(next))
+  }
+}
+
+pub proof fn being_a_neighbor_is_mutual(shape: Shape, a: Hex, b: Hex) {
+  require shape.locate(a) == a, shape.neighbors(a).has(b)
+
+  claim shape.neighbors(b).has(a)
+
+  prove every direction in Direction.all {
+    if shape.neighbor(a, direction) == b { shape.touches(b, a, Direction.all) }
+  } by {
+    a_neighbor_leads_back(shape, a, direction)
+    prove Direction.all.has(direction.opposite())
+    prove shape.locate(b) == b
   }
 }

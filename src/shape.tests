@@ -1,3 +1,4 @@
+import ./samples { all_shapes, open_shapes }
 import ./stagger { Staggered }
 
 // Checks that the shape has just the cells that pass the test, and a slot of its own for each.
@@ -78,4 +79,38 @@ test "a shape may reach the limits, but not pass them" {
 test "a cell at the end of Int's range is just off the map" {
   cell = Hex(each(Int.min_value(), 0, Int.max_value()), each(Int.min_value(), Int.max_value()))
   expect not Shape.hexagon(2).has(cell) and not Shape.rectangle(3, 3, :odd_columns).has(cell)
+}
+
+test "a cell at an open edge has fewer neighbors" {
+  shape = Shape.rectangle(3, 4)
+  expect shape.neighbors(Hex(1, 1)) == Hex(1, 1).neighbors()
+  expect shape.neighbors(Hex(0, 0)) == [Hex(1, 0), Hex(0, 1)]
+  expect shape.neighbors(Hex(-1, 0)) == [] and shape.neighbor(Hex(-1, 0), :east) is none
+}
+
+test "neighbors reach across joined edges" {
+  expect Shape.rectangle(3, 4).wrapped(:all_edges).neighbors(Hex(0, 0))
+    == [Hex(1, 0), Hex(0, 1), Hex(2, 1), Hex(2, 0), Hex(1, 3), Hex(-1, 3)]
+
+  expect Shape.rectangle(2, 1).wrapped(:left_right).neighbors(Hex(0, 0)) == [Hex(1, 0)]
+  expect Shape.hexagon(0).wrapped(:all_edges).neighbors(Hex(0, 0)) == []
+}
+
+test "being a neighbor is mutual in every shape" {
+  for shape in all_shapes() {
+    for cell in shape.cells() {
+      steps = Direction.all.filter_map(direction => shape.neighbor(cell, direction))
+      expect Set.of(shape.neighbors(cell)) == Set.of(steps.filter(next => next != cell))
+      expect shape.neighbors(cell).all(next => shape.neighbors(next).count(c => c == cell) == 1)
+    }
+  }
+}
+
+test "with all edges joined, each direction leads into every cell exactly once" {
+  direction = each(Direction.all)
+  for plain in open_shapes() {
+    shape = plain.wrapped(:all_edges) catch _ { continue }
+    arrivals = shape.cells().filter_map(cell => shape.neighbor(cell, direction))
+    expect Set.of(arrivals) == Set.of(shape.cells())
+  }
 }

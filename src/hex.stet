@@ -39,20 +39,20 @@ pub fn Hex.distance_to(self, other: Hex) -> Int { other.minus(self).length() }
 pub fn Hex.neighbors(self) -> List<Hex> { Direction.all.map(direction => @step(direction)) }
 
 // Returns the cells that are exactly `radius` steps away, clockwise from the east.
-pub fn Hex.ring(self, radius: Size) -> List<Hex> {
+pub fn Hex.ring(self, radius: Int) -> List<Hex> {
   var cells = List<Hex>()
   @walk_ring(radius, cell => cells.push(cell))
   cells
 }
 
 // Returns the cells that are at most `radius` steps away: this one, and then each ring in turn.
-pub fn Hex.spiral(self, radius: Size) -> List<Hex> {
+pub fn Hex.spiral(self, radius: Int) -> List<Hex> {
   var cells = List<Hex>()
   for distance in 0..=radius { @walk_ring(distance, cell => cells.push(cell)) }
   cells
 }
 
-internal fn Hex.walk_ring(self, radius: Size, visit: fn(Hex)) {
+internal fn Hex.walk_ring(self, radius: Int, visit: fn(Hex)) {
   if radius == 0 { visit(self) }
   for direction in Direction.all {
     corner = @step(direction, radius)

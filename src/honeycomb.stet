@@ -57,7 +57,7 @@ fn Honeycomb.brought_near(self, q: i128, r: i128) -> Hex {
 
 // Returns the shortest offset that leads to the same cell, given one of at most `2 * radius + 1`
 // steps. Such an offset ends in the hexagon itself or in one of the six copies around it.
-internal fn Honeycomb.shortest(self, offset: Hex) -> Hex {
+fn Honeycomb.shortest(self, offset: Hex) -> Hex {
   proved require reach(offset.q, offset.r) <= 2 * @radius + 1
 
   claim never panics

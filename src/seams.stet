@@ -99,6 +99,33 @@ fn Straight.fold(self, rows: Rows, cell: Hex) -> Hex? {
   Hex(span.start + Int(along), rows.top + Int(index))
 }
 
+// Returns the shortest offset that leads to the same place as one between two cells of the rows. A
+// tie goes to the way that crosses no seam, so the way back is always the same one in reverse.
+internal fn Seams.shortest(self, rows: Rows, offset: Hex) -> Hex {
+  match self {
+    :open => offset
+    :straight(straight) => straight.shortest(rows, offset)
+    :hexagonal(honeycomb) => honeycomb.fold(honeycomb.center.plus(offset)).minus(honeycomb.center)
+  }
+}
+
+fn Straight.shortest(self, rows: Rows, offset: Hex) -> Hex {
+  direct = @most_upright(offset)
+  shift = @shift else return direct
+  laps = offset.r.sign()
+  around = @most_upright(offset.minus(Hex(laps * shift, laps * rows.spans.size)))
+  if around.length() < direct.length() { around } else { direct }
+}
+
+// Takes whole widths off an offset, until it points as nearly straight up or down as it can.
+fn Straight.most_upright(self, offset: Hex) -> Hex {
+  width = @width else return offset
+  half_cells = 2 * offset.q + offset.r
+  if half_cells.abs() <= width { return offset }
+  laps = half_cells.sign() * ((half_cells.abs() + width - 1) / (2 * width))
+  Hex(offset.q - laps * width, offset.r)
+}
+
 // Whether the joined edges meet cell for cell.
 internal spec fn Seams.fit(self, rows: Rows) -> Bool {
   match self {

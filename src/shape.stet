@@ -1,6 +1,8 @@
 // The outline of a map: which cells it has, and which slot each of them is stored in.
 
-import ./hex { Direction, Hex }
+part nearby
+
+import ./hex { Bearing, Direction, Hex }
 import ./rows { Row, Rows, ShapeError, checked_count }
 import ./seams { Seams, Wrap, WrapError }
 import ./stagger { Stagger }

@@ -114,3 +114,98 @@ test "with all edges joined, each direction leads into every cell exactly once" 
     expect Set.of(arrivals) == Set.of(shape.cells())
   }
 }
+
+// The plain version of `distance`: spreads over the endless plane, and notes when each slot is
+// first reached.
+fn distances_from(shape: Shape, center: Hex) -> Map<Hex, Int> {
+  var distances = Map<Hex, Int>(), radius = 0
+  while distances.size < shape.size() {
+    for cell in center.ring(radius) {
+      if shape.locate(cell) is some(home) { _ = distances.get_or_insert(home, radius) }
+    }
+
+    radius += 1
+  }
+
+  distances
+}
+
+test "rings and spirals have each cell once, at its shortest distance" {
+  for shape in all_shapes() {
+    for center in shape.cells() {
+      distances = distances_from(shape, center)
+      var spiral = List<Hex>()
+      for radius in 0..=(distances.values().max() else 0) + 1 {
+        ring = shape.ring(center, radius)
+        expect ring.all(cell => distances.get(cell) == radius)
+        expect ring.all(cell => shape.distance(center, cell) == radius)
+        spiral.extend(ring)
+        expect shape.spiral(center, radius) == spiral
+      }
+
+      expect spiral.size == shape.size() and Set.of(spiral).size == spiral.size
+      expect shape.spiral(center, Int.max_value()) == spiral
+    }
+  }
+}
+
+test "on an open map, a spiral is the plane's with the missing cells left out" {
+  for shape in open_shapes() {
+    for center in shape.cells() {
+      expect shape.spiral(center, 4) == center.spiral(4).filter(cell => shape.has(cell))
+    }
+  }
+}
+
+test "any radius is answered at once" {
+  shape = Shape.of_rows([Row { start: 0, length: 1 }, Row { start: 1 << 40, length: 1 }])
+  expect shape.ring(Hex(0, 0), (1 << 40) + 1) == [Hex(1 << 40, 1)]
+  expect shape.ring(Hex(0, 0), each(Int.min_value(), -1, Int.max_value())) == []
+  expect shape.spiral(Hex(0, 0), each(Int.min_value(), -1)) == []
+}
+
+test "a line is unbroken and is the same both ways, in any rectangle, triangle or hexagon" {
+  plain = each(
+    Shape.rectangle(4, 6, each(Stagger.all)),
+    Shape.rectangle(1, 5, each(Stagger.all)),
+    Shape.rectangle(6, 1, each(Stagger.all)),
+    Shape.triangle(5, each(:up, :down)),
+    Shape.hexagon(2),
+  )
+
+  wrap: Wrap? = each(none, :left_right, :top_bottom, :all_edges)
+  shape = if wrap is some(edges) {
+    plain.wrapped(edges) catch _ { return }
+  } else {
+    plain
+  }
+
+  for from in shape.cells() {
+    for to in shape.cells() {
+      line = shape.line(from, to)
+      expect line.size == shape.distance(from, to) + 1 and line[0] == from and line.last() == to
+      expect every i in 1..line.size { shape.neighbors(line[i - 1]).has(line[i]) }
+      expect shape.line(to, from) == line.reversed()
+    }
+  }
+}
+
+test "a line crosses a joined edge if that's shorter" {
+  shape = Shape.rectangle(8, 2).wrapped(:left_right)
+  expect shape.line(Hex(1, 0), Hex(6, 0)) == [Hex(1, 0), Hex(0, 0), Hex(7, 0), Hex(6, 0)]
+  expect shape.offset_between(Hex(1, 0), Hex(6, 0)) == Hex(-3, 0)
+}
+
+test "a line across a bay has only the cells that are on the map" {
+  shape = Shape.of_rows([2, 1, 2].map(length => Row { start: 0, length }))
+  expect shape.line(Hex(1, 0), Hex(1, 2)) == [Hex(1, 0), Hex(1, 2)]
+}
+
+test "a center or an end that's off the map is refused" {
+  shape = Shape.hexagon(1)
+  away = Hex(each(2, Int.max_value()), 0)
+  expect shape.ring(away, 1) fails OffMap { .. }
+  expect shape.spiral(away, 1) fails OffMap { .. }
+  expect shape.line(Hex(0, 0), away) fails OffMap { .. }
+  expect shape.distance(away, Hex(0, 0)) fails OffMap { .. }
+}

@@ -4,10 +4,13 @@ pub module
 
 import ./src/grid
 import ./src/hex
+import ./src/region
 import ./src/rows
 import ./src/seams
 import ./src/shape
 import ./src/stagger
+
+pub type Offset = region.Offset
 
 pub type Hex = hex.Hex
 pub type Direction = hex.Direction
@@ -25,3 +28,4 @@ pub type WrapError = seams.WrapError
 
 pub type Grid<T: Owned> = grid.Grid<T>
 pub type WrongCount = grid.WrongCount
+pub type Region<T: Owned> = region.Region<T>

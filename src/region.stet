@@ -1,0 +1,88 @@
+// A loose piece of a map, which can be turned, mirrored and stamped back.
+
+import ./hex { Axis, Hex }
+
+// Beyond this many steps from the anchor, a turn could overflow an Int.
+const max_reach = (1 << 62) - 1
+
+pub type Offset = Hex
+  where -max_reach <= it.q <= max_reach
+    and -max_reach <= it.r <= max_reach
+    and -max_reach <= it.q + it.r <= max_reach
+
+// Values at any offsets from an anchor, which is (0, 0) and needn't have a value itself. The cells
+// stay in the order they were added, but `==` ignores that order.
+pub type Region<T: Owned> { cells: Map<Offset, T> }
+
+Region is Equal
+
+pub fn Region.new() -> Region<T> { Region { cells: Map() } }
+
+pub fn Region.filled<T: Owned + Copy>(offsets: [Hex], value: T) -> Region<T> {
+  Region { cells: Map.of(offsets, offset => (Offset(offset), value)) }
+}
+
+pub fn Region.size(self) -> Size { @cells.size }
+
+pub fn Region.offsets(self) -> List<Hex> { @cells.map((offset, _) => Hex(offset.q, offset.r)) }
+
+// Returns the value at an offset, which can be changed in place.
+pub fn Region.get(self, offset: Hex) -> edit T? { @cells.get(try Offset.of(offset)) }
+
+// Adds a cell, or replaces its value.
+pub fn Region.set(edit self, offset: Offset, take value: T) { @cells[offset] = value }
+
+// Visits each offset with its value. It stops if `visit` fails.
+pub fn Region.each<T: Owned, E>(self, visit: fn(Hex, T) fails E) fails E {
+  for offset, value in @cells { visit(offset, value) }
+}
+
+// Turns clockwise around the anchor, by 60 degrees for each turn. Negative turns go the other way.
+pub fn Region.rotated<T: Owned + Copy>(self, turns: Int = 1) -> Region<T> {
+  claim every offset: Offset { identical(result.get(offset.rotated(turns)), @get(offset)) }
+
+  var cells = Map<Offset, T>()
+  cells.reserve(@cells.size)
+  for offset, value in @cells {
+    invariant every from: Offset {
+      if _rest.has(from) {
+        not cells.has(from.rotated(turns))
+      } else {
+        identical(cells.get(from.rotated(turns)), @cells.get(from))
+      }
+    }
+
+    cells[offset.rotated(turns)] = value
+  }
+
+  Region { cells }
+}
+
+// Mirrors every offset, as `Hex.mirrored` does. Turning the result gives the other mirror images.
+pub fn Region.mirrored<T: Owned + Copy>(self, kept: Axis) -> Region<T> {
+  claim every offset: Offset { identical(result.get(offset.mirrored(kept)), @get(offset)) }
+
+  var cells = Map<Offset, T>()
+  cells.reserve(@cells.size)
+  for offset, value in @cells {
+    invariant every from: Offset {
+      if _rest.has(from) {
+        not cells.has(from.mirrored(kept))
+      } else {
+        identical(cells.get(from.mirrored(kept)), @cells.get(from))
+      }
+    }
+
+    cells[offset.mirrored(kept)] = value
+  }
+
+  Region { cells }
+}
+
+pub proof fn six_turns_restore_a_region(region: Region<Int>) {
+  claim region.rotated().rotated().rotated().rotated().rotated().rotated() == region
+}
+
+pub proof fn mirroring_twice_restores_a_region(region: Region<Int>, kept: Axis) {
+  claim region.mirrored(kept).mirrored(kept) == region
+}

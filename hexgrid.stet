@@ -29,3 +29,4 @@ pub type WrapError = seams.WrapError
 pub type Grid<T: Owned> = grid.Grid<T>
 pub type WrongCount = grid.WrongCount
 pub type Region<T: Owned> = region.Region<T>
+pub type Unwritten = grid.Unwritten

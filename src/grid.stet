@@ -1,6 +1,7 @@
 // A value for each cell of a shape, in one flat list.
 
 import ./hex { Hex }
+import ./region { Offset, Region }
 import ./shape { OffMap, Shape }
 
 pub type Grid<T: Owned> { pub readonly shape: Shape, slots: List<T> }
@@ -60,4 +61,70 @@ pub fn Grid.each<T: Owned, E>(self, visit: fn(Hex, T) fails E) fails E {
 // Returns a grid of the same shape, whose values are worked out from this one's.
 pub fn Grid.map<T: Owned, U: Owned, E>(self, convert: fn(Hex, T) -> U fails E) -> Grid<U> fails E {
   Grid { shape: @shape, slots: @shape.map((cell, slot) => convert(cell, @slots[slot])) }
+}
+
+// Copies the cells at these offsets from the anchor, leaving out any that are off the map. The
+// offsets are kept as they're given, so a region that lies across a joined edge stays in one piece.
+pub fn Grid.copy_region<T: Owned + Copy>(self, anchor: Offset, offsets: [Hex]) -> Region<T> {
+  var region = Region<T>.new()
+  for offset in offsets {
+    if @get(anchor.plus(offset)) is some(value) { region.set(offset, value) }
+  }
+
+  region
+}
+
+// Copies each cell within `radius` of the center once, with the center as the anchor.
+pub fn Grid.copy_around<T: Owned + Copy>(self, center: Hex, radius: Int) -> Region<T> fails OffMap {
+  offsets = @shape.spiral(center, radius).map(cell => @shape.offset_between(center, cell))
+  @copy_region(@shape.home_of(center), offsets)
+}
+
+// The cells of a stamp that weren't written, as the places where they landed before any wrapping.
+// A cell is `overlapping` if it wrapped onto one that the same stamp had already written.
+pub data Unwritten { outside: List<Hex> = [], overlapping: List<Hex> = [] }
+
+// Writes a region with its anchor at the given cell, which may itself be off the map.
+pub fn Grid.stamp<T: Owned + Copy>(edit self, anchor: Offset, region: Region<T>) -> Unwritten {
+  claim @shape == old @shape
+  claim every offset, value in region.cells {
+    cell = anchor.plus(offset)
+    if not @shape.has(cell) {
+      result.outside.has(cell)
+    } else {
+      identical(@get(cell), some(value)) or result.overlapping.has(cell)
+    }
+  }
+
+  claim every cell in result.outside { not @shape.has(cell) }
+  claim @shape.is_wrapped() or result.overlapping.is_empty()
+  claim every slot in 0..@slots.size {
+    identical(@slots[slot], (old @slots)[slot])
+      or any offset, _ in region.cells { @shape.slot_of(anchor.plus(offset)) == slot }
+  }
+
+  var unwritten = Unwritten {}, written = Set<Size>()
+  for offset, value in region.cells {
+    invariant @shape == old @shape and @slots.size == @shape.size()
+    invariant every done, its_value in region.cells {
+      landing = anchor.plus(done)
+      _rest.has(done) or match @shape.slot_of(landing) {
+        none => unwritten.outside.has(landing)
+        some(slot) => unwritten.overlapping.has(landing)
+          or (identical(@slots[slot], its_value) and (written.has(slot) or not @shape.is_wrapped()))
+      }
+    }
+
+    cell = anchor.plus(offset)
+    match @shape.slot_of(cell) {
+      none => unwritten.outside.push(cell)
+      some(slot) if written.has(slot) => unwritten.overlapping.push(cell)
+      some(slot) => {
+        @slots[slot] = value
+        if @shape.is_wrapped() { written.add(slot) }
+      }
+    }
+  }
+
+  unwritten
 }

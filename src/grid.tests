@@ -1,3 +1,5 @@
+import ./samples { all_shapes }
+
 test "each cell keeps a value of its own" {
   shape = each(Shape.hexagon(2), Shape.triangle(4, :up), Shape.rectangle(4, 3, :even_columns))
   var grid = Grid.filled(shape, "")
@@ -46,4 +48,81 @@ test "each stops at its closure's first failure" {
   expect grid.each((cell, value) => if value > 0 { fail Found { cell } }) fails Found {
     cell: Hex { q: 1, r: 0 },
   }
+}
+
+// Every cell's value is its own slot.
+fn numbered(shape: Shape) -> Grid<Int> {
+  Grid.of_values(shape, List.filled_by(shape.size(), slot => slot))
+}
+
+test "a copied region leaves out what's off the map" {
+  region = numbered(Shape.rectangle(3, 2)).copy_region(Hex(0, 0), Hex(0, 0).spiral(1))
+  expect region.offsets() == [Hex(0, 0), Hex(1, 0), Hex(0, 1)]
+  expect region.offsets().map(offset => region.get(offset) else -1) == [0, 1, 3]
+}
+
+test "a region that's copied across a joined edge stays in one piece" {
+  grid = numbered(Shape.rectangle(6, 6).wrapped(:all_edges))
+  region = grid.copy_around(Hex(6, 0), 1)
+  expect region == grid.copy_region(Hex(0, 0), Hex(0, 0).spiral(1))
+  expect region.size() == 7 and region.get(Hex(-1, 0)) == 5
+}
+
+test "a stamp writes what fits and reports the rest" {
+  var grid = Grid.filled(Shape.rectangle(3, 2), 0)
+  bar = Region.filled(Hex(0, 0).line_to(Hex(2, 0)), 1)
+  expect grid.stamp(Hex(2, 0), bar.rotated(2)) == Unwritten { outside: [Hex(0, 2)] }
+  expect grid.values() == [0, 0, 1, 0, 1, 0]
+  expect grid.stamp(Hex(-2, 0), bar) == Unwritten { outside: [Hex(-2, 0), Hex(-1, 0)] }
+  expect grid.values() == [1, 0, 1, 0, 1, 0]
+}
+
+test "a stamp that wraps onto itself keeps its first cell and reports the later one" {
+  var grid = Grid.filled(Shape.rectangle(3, 1).wrapped(:left_right), 0)
+  bar = numbered(Shape.rectangle(4, 1)).copy_around(Hex(0, 0), 3)
+  expect grid.stamp(Hex(1, 0), bar) == Unwritten { overlapping: [Hex(4, 0)] }
+  expect grid.values() == [2, 0, 1]
+}
+
+test "a whole map that's copied from any cell can be stamped back exactly" {
+  for shape in all_shapes() {
+    original = numbered(shape)
+    for center in shape.cells() {
+      var blank = Grid.filled(shape, -1)
+      expect blank.stamp(center, original.copy_around(center, Int.max_value())) == Unwritten {}
+      expect blank == original
+    }
+  }
+}
+
+type Small = Int where -6 <= it <= 6
+
+test "a stamp agrees with a plain model" (cells: List<(Small, Small, u8)>, q: Small, r: Small) {
+  var region = Region<Int>.new()
+  for (dq, dr, value) in cells { region.set(Hex(dq, dr), value) }
+
+  for shape in all_shapes() {
+    var model = Map<Hex, Int>(), expected = Unwritten {}
+    region.each((offset, value) => {
+      cell = Hex(q + offset.q, r + offset.r)
+      match shape.locate(cell) {
+        none => expected.outside.push(cell)
+        some(home) => if model.has(home) {
+          expected.overlapping.push(cell)
+        } else {
+          model[home] = value
+        }
+      }
+    })
+
+    var grid = Grid.filled(shape, -1)
+    expect grid.stamp(Hex(q, r), region) == expected
+    expect grid == Grid.filled_by(shape, cell => model.get(cell) else -1)
+  }
+}
+
+test "the farthest stamp is reported without overflow" {
+  far = Hex((1 << 62) - 1, 0)
+  var grid = Grid.filled(Shape.hexagon(1), 0)
+  expect grid.stamp(far, Region.filled([far], 1)).outside == [far.plus(far)]
 }

@@ -62,7 +62,9 @@ fn Shape.scan(self, center: Hex, nearest: Int, farthest: Int) -> List<Hex> {
   found.map(((_, cell)) => cell)
 }
 
-fn Shape.home_of(self, cell: Hex) -> Hex fails OffMap { @locate(cell) else fail OffMap { cell } }
+internal fn Shape.home_of(self, cell: Hex) -> Hex fails OffMap {
+  @locate(cell) else fail OffMap { cell }
+}
 
 // Shortens the offset between two of the map's own cells, by crossing any joined edges that help.
 fn Shape.shortest(self, offset: Hex) -> Hex { @swapped(@seams.shortest(@rows, @swapped(offset))) }

@@ -2,9 +2,10 @@
 
 import ./hex { Axis, Hex }
 
-// Beyond this many steps from the anchor, a turn could overflow an Int.
 const max_reach = (1 << 62) - 1
 
+// A Hex that's less than 2^62 steps from (0, 0), so that it can be turned, or added to another,
+// without overflow. Any such Hex can be passed as one, and `Offset.of` checks one from outside.
 pub type Offset = Hex
   where -max_reach <= it.q <= max_reach
     and -max_reach <= it.r <= max_reach
@@ -12,7 +13,7 @@ pub type Offset = Hex
 
 // Values at any offsets from an anchor, which is (0, 0) and needn't have a value itself. The cells
 // stay in the order they were added, but `==` ignores that order.
-pub type Region<T: Owned> { cells: Map<Offset, T> }
+pub type Region<T: Owned> { internal cells: Map<Offset, T> }
 
 Region is Equal
 

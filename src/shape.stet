@@ -74,6 +74,8 @@ pub fn Shape.wrapped(self, wrap: Wrap) -> Shape fails WrapError {
   Shape { ..self, seams: Seams(@rows, wrap_of_rows) }
 }
 
+pub fn Shape.is_wrapped(self) -> Bool { @seams is not :open }
+
 // Returns the number of cells, which is also the number of slots.
 pub fn Shape.size(self) -> Size { @rows.size }
 

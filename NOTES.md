@@ -19,3 +19,20 @@
 6. Converting a cell to staggered rows and columns, and back, gives me the same cell.
 7. A ring or a spiral never misses a cell or counts one twice, and a line never jumps over a cell of
    the map.
+
+## Other rules
+- A shape may have no cells, and then can't wrap. One with a negative size, more than 2^48 cells (the
+  most that a list holds) or a coordinate beyond 2^48 is refused.
+- Slots go row by row, or column by column in a rectangle of staggered columns.
+- On a wrapped map, every call accepts a cell beyond a joined edge, and `has` is true of it.
+- A ring starts in the east and goes clockwise. A negative radius gives no cells.
+- Distances and lines go as the crow flies. A line across a bay in custom rows leaves out the cells
+  that are off the map, so it has fewer than `distance + 1`.
+- A line has the same cells in both directions. Where it runs exactly between two cells, it prefers
+  one that's on the map, and then the greater r, and then the greater q.
+- `neighbors` never lists a cell twice, or the cell itself, however narrow a wrapped map is.
+  `neighbor` may return either, since it answers for one direction.
+- A cell that's off the map has no neighbors, and is left out of a copied region.
+- A stamp reports its unwritten cells by where they landed, before any wrapping.
+- A region's offsets and anchors have to be less than 2^62 steps from (0, 0). Passing one that's
+  further is a panic, before anything changes.

@@ -1,0 +1,42 @@
+// Uses the package as another program would, through its public names alone.
+import hexgrid { Direction, Grid, Hex, OffMap, Offset, Region, Row, Shape, Stagger, Staggered }
+
+test "the example in README.md" {
+  shape = Shape.rectangle(8, 6, :odd_rows).wrapped(:left_right)
+  var map = Grid.filled(shape, "sea")
+
+  town = Stagger.odd_rows.to_hex(Staggered { column: 0, row: 2 })
+  map.set(town, "town")
+  for cell in shape.neighbors(town) { map.set(cell, "farm") }
+  expect map.get(town.step(:west)) == "farm"
+
+  village = map.copy_around(town, 1).rotated(1)
+  expect map.stamp(Hex(4, 0), village).outside == [Hex(4, -1), Hex(5, -1)]
+}
+
+test "a center that's off the map can still reach it" {
+  shape = Shape.of_rows([Row { start: 0, length: 4 }])
+  center = Hex(-1, 0)
+  expect shape.spiral(center, 2) fails OffMap { .. }
+  expect center.spiral(2).filter_map(cell => shape.locate(cell)) == [Hex(0, 0), Hex(1, 0)]
+}
+
+test "shapes, grids and regions can be compared" {
+  shape = Shape.hexagon(1)
+  expect shape == Shape.hexagon(1) and shape != shape.wrapped(:all_edges)
+  expect Grid.filled(shape, 0).copy_around(Hex(0, 0), 1) == Region.filled(shape.cells(), 0)
+  expect Grid.filled(shape, 0) != Grid.filled(shape, 1)
+}
+
+test "a large wrapped map has no open edge" {
+  shape = each(Shape.hexagon(20_000), Shape.rectangle(1 << 30, 4000)).wrapped(:all_edges)
+  for slot in [0, 1, shape.size() / 2, shape.size() - 1] {
+    cell = shape.cell_at(slot) else panic("the slot is in range")
+    expect shape.slot_of(cell) == slot and shape.spiral(cell, 3).size == 37
+    for direction in Direction.all {
+      expect shape.distance(cell, cell.step(direction, 1000)) == 1000
+    }
+  }
+}
+
+expect Offset.of(Hex(Int.min_value(), 0)) is none

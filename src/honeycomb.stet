@@ -119,21 +119,8 @@ proof fn remainder_is_near(n: Int, q: Int, r: Int, x: Int, y: Int) {
 
   claim reach(left_q, left_r) <= 2 * n + 1
 
+  // These are what rounding left of x and y, times the area.
   u = q * (n + 1) - r * n - x * area
   v = r * (2 * n + 1) + q * n - y * area
   prove -area <= 2 * u <= area and -area <= 2 * v <= area
-  mix_is_small(area, u, v, 2 * n + 1, n, left_q)
-  mix_is_small(area, -u, v, n, n + 1, left_r)
-  mix_is_small(area, u, v, n + 1, 2 * n + 1, left_q + left_r)
-}
-
-proof fn mix_is_small(area: Int, u: Int, v: Int, a: Int, b: Int, mix: Int) {
-  require area > 0, a >= 0, b >= 0, -area <= 2 * u <= area, -area <= 2 * v <= area
-  require mix * area == u * a + v * b
-
-  claim -(a + b) <= 2 * mix <= a + b
-
-  prove -area * a <= 2 * u * a <= area * a
-  prove -area * b <= 2 * v * b <= area * b
-  prove -(a + b) * area <= 2 * mix * area <= (a + b) * area
 }

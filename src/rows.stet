@@ -59,8 +59,6 @@ internal fn Rows.new(top: Int, count: Int, row_at: fn(Int) -> Row) -> Rows fails
 
   var spans = List<Span>(), size: Count = 0
   for r in top..top + count {
-    invariant are_packed(spans, size)
-
     Row { start, length } = row_at(r)
     check_extent(start, length)
     spans.push(Span { start, length, first_slot: size })

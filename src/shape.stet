@@ -180,9 +180,6 @@ pub proof fn a_neighbor_leads_back(shape: Shape, cell: Hex, direction: Direction
 
   if shape.locate(cell) is some(home) and shape.neighbor(cell, direction) is some(next) {
     step = shape.swapped(direction.offset())
-    prove step.length() == 1
-    prove shape.swapped(home.step(direction)) == shape.swapped(home).plus(step)
-    prove shape.swapped(next.step(direction.opposite())) == shape.swapped(next).minus(step)
     shape.seams.leads_back(shape.rows, shape.swapped(home), step, shape.swapped(next))
   }
 }
@@ -196,7 +193,5 @@ pub proof fn being_a_neighbor_is_mutual(shape: Shape, a: Hex, b: Hex) {
     if shape.neighbor(a, direction) == b { shape.touches(b, a, Direction.all) }
   } by {
     a_neighbor_leads_back(shape, a, direction)
-    prove Direction.all.has(direction.opposite())
-    prove shape.locate(b) == b
   }
 }

@@ -10,8 +10,6 @@ import ./src/seams
 import ./src/shape
 import ./src/stagger
 
-pub type Offset = region.Offset
-
 pub type Hex = hex.Hex
 pub type Direction = hex.Direction
 pub type Axis = hex.Axis
@@ -29,4 +27,5 @@ pub type WrapError = seams.WrapError
 pub type Grid<T: Owned> = grid.Grid<T>
 pub type WrongCount = grid.WrongCount
 pub type Region<T: Owned> = region.Region<T>
+pub type Offset = region.Offset
 pub type Unwritten = grid.Unwritten

@@ -86,6 +86,7 @@ pub fn Shape.has(self, cell: Hex) -> Bool { @slot_of(cell) is not none }
 pub fn Shape.locate(self, cell: Hex) -> Hex? {
   claim never panics
   claim if result is some(home) { @rows.holds(@swapped(home)) }
+  claim if @rows.holds(@swapped(cell)) { result == cell } else { @is_wrapped() or result is none }
 
   @swapped(try @seams.locate(@rows, @swapped(cell)))
 }

@@ -53,6 +53,7 @@ pub fn Hex.spiral(self, radius: Int) -> List<Hex> {
 }
 
 internal fn Hex.walk_ring(self, radius: Int, visit: fn(Hex)) {
+  if radius < 0 { return }
   if radius == 0 { visit(self) }
   for direction in Direction.all {
     corner = @step(direction, radius)

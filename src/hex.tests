@@ -47,6 +47,12 @@ test "a ring is a closed walk through all the cells at its distance" {
   }
 }
 
+test "a negative radius gives no cells, wherever the center is" {
+  center = each(Hex(4, -7), Hex(Int.min_value(), Int.max_value()))
+  radius = each(Int.min_value(), -2, -1)
+  expect center.ring(radius) == [] and center.spiral(radius) == []
+}
+
 expect Hex(1, 2).spiral(0) == [Hex(1, 2)]
 expect Hex(1, 2).spiral(2) == Hex(1, 2).ring(0) + Hex(1, 2).ring(1) + Hex(1, 2).ring(2)
 

@@ -52,7 +52,7 @@ map. For such a center, use `center.spiral(2).filter_map(cell => shape.locate(ce
 A lookup takes constant time. Beside its values, a grid keeps three numbers for each row.
 
 ## Wraparound
-`wrapped` fails unless the table allows it. A single cell counts as a hexagon.
+`wrapped` fails unless the table allows it. A single cell counts as both a rectangle and a hexagon.
 
 | Shape | `:left_right` | `:top_bottom` | `:all_edges` |
 |-|-|-|-|

@@ -55,7 +55,9 @@ fn vertical_shift(rows: Rows) -> Coordinate fails WrapError {
 
   // A parallelogram repeats along its slant. A single row has no slant, and is a rectangle whose
   // height is odd.
-  if height > 1 and rows.spans.all(span => span.start == first.start) { return 0 }
+  is_parallelogram =
+    rows.spans.all(span => span.start == first.start and span.length == first.length)
+  if height > 1 and is_parallelogram { return 0 }
   fail :misaligned_edges
 }
 

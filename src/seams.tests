@@ -61,9 +61,82 @@ test "rows of different lengths can only join a top and a bottom that match" {
   expect Shape.of_rows(barrel[..3]).wrapped(:top_bottom) fails :unequal_edges
 }
 
+test "rows that start in line aren't a parallelogram unless they end in line too" {
+  notched = [2, 1, 2].map(length => Row { start: 0, length })
+  expect Shape.of_rows(notched).wrapped(:top_bottom) fails :misaligned_edges
+}
+
+// Returns every stack of this many rows that start at -1, 0 or 1, and have up to two cells.
+fn small_stacks(height: Int) -> List<List<Row>> {
+  rows = [-1, 0, 1].flat_map(start => [0, 1, 2].map(length => Row { start, length }))
+  var stacks: List<List<Row>> = [[]]
+  for _ in 0..height {
+    stacks = stacks.flat_map(stack => rows.map(row => stack + [row]))
+  }
+
+  stacks
+}
+
+// The plain version of which custom rows may wrap, from the table in README.md. It leaves out
+// hexagons of more than one cell, which don't fit in those stacks.
+fn may_wrap(rows: [Row], wrap: Wrap) -> Bool {
+  top = rows[0]
+  bottom = rows[rows.size - 1]
+  if top.length == 0 { return false }
+
+  // This is how far the top row is drawn to the right of the bottom one, in half cells.
+  overhang = 2 * top.start - (2 * bottom.start + rows.size - 1)
+  fits_below = top.length == bottom.length and overhang.abs() == 1
+  is_parallelogram = rows.size > 1 and rows.all(row => row == top)
+  is_one_cell = rows.size == 1 and top.length == 1
+
+  joins_sides = rows.all(row => row.length == top.length)
+  joins_ends = fits_below or is_parallelogram
+  match wrap {
+    :left_right => joins_sides
+    :top_bottom => joins_ends
+    :all_edges => (joins_sides and joins_ends) or is_one_cell
+  }
+}
+
+fn is_accepted(shape: Shape, wrap: Wrap) -> Bool {
+  _ = shape.wrapped(wrap) catch _ { return false }
+  true
+}
+
+test "custom rows wrap just when README.md says that they do" {
+  wrap = each(Wrap.all)
+  for rows in small_stacks(each(1..=4)) {
+    expect is_accepted(Shape.of_rows(rows, -1), wrap) == may_wrap(rows, wrap)
+  }
+}
+
+test "an empty top and bottom have no cells to join" {
+  rows = [(0, 0), (0, 2), (0, 2), (each(-2..=0), 0)].map(((start, length)) => Row { start, length })
+  expect Shape.of_rows(rows).wrapped(:top_bottom) fails :unequal_edges
+}
+
+test "wrapping again replaces the old joins" {
+  plain = Shape.rectangle(4, 6, each(Stagger.all))
+  wrap = each(Wrap.all)
+  expect plain.wrapped(each(Wrap.all)).wrapped(wrap) == plain.wrapped(wrap)
+}
+
+test "old joins don't excuse a wrap that would be refused" {
+  expect Shape.hexagon(2).wrapped(:all_edges).wrapped(:left_right) fails :unequal_edges
+  expect Shape.rectangle(4, 3).wrapped(:left_right).wrapped(:all_edges) fails :misaligned_edges
+}
+
 test "a triangle doesn't wrap" {
   triangle = Shape.triangle(each(2..=7), each(:up, :down))
   expect triangle.wrapped(each(Wrap.all)) fails :unequal_edges
+}
+
+test "a single cell wraps as a rectangle or as a hexagon, however it was made" {
+  cell = each(Shape.triangle(1, :up), Shape.triangle(1, :down), Shape.hexagon(0))
+  expect cell.wrapped(:left_right).locate(Hex(5, 0)) == Hex(0, 0)
+  expect cell.wrapped(:all_edges).locate(Hex(5, 7)) == Hex(0, 0)
+  expect cell.wrapped(:top_bottom) fails :misaligned_edges
 }
 
 expect Shape.rectangle(0, 4).wrapped(:left_right) fails :no_cells

@@ -1,4 +1,4 @@
-import ./samples { all_shapes }
+import ./samples { all_samples, all_shapes }
 
 test "each cell keeps a value of its own" {
   shape = each(Shape.hexagon(2), Shape.triangle(4, :up), Shape.rectangle(4, 3, :even_columns))
@@ -101,11 +101,11 @@ test "a stamp agrees with a plain model" (cells: List<(Small, Small, u8)>, q: Sm
   var region = Region<Int>.new()
   for (dq, dr, value) in cells { region.set(Hex(dq, dr), value) }
 
-  for shape in all_shapes() {
+  for sample in all_samples() {
     var model = Map<Hex, Int>(), expected = Unwritten {}
     region.each((offset, value) => {
       cell = Hex(q + offset.q, r + offset.r)
-      match shape.locate(cell) {
+      match sample.locate(cell) {
         none => expected.outside.push(cell)
         some(home) => if model.has(home) {
           expected.overlapping.push(cell)
@@ -115,9 +115,9 @@ test "a stamp agrees with a plain model" (cells: List<(Small, Small, u8)>, q: Sm
       }
     })
 
-    var grid = Grid.filled(shape, -1)
+    var grid = Grid.filled(sample.shape, -1)
     expect grid.stamp(Hex(q, r), region) == expected
-    expect grid == Grid.filled_by(shape, cell => model.get(cell) else -1)
+    expect grid == Grid.filled_by(sample.shape, cell => model.get(cell) else -1)
   }
 }
 

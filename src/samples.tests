@@ -1,12 +1,43 @@
-// Small shapes of every kind, for tests that try them all.
+// Small shapes of every kind, for tests that try them all, and a plain model of how they wrap.
 
+import ./hex { Hex }
 import ./rows { Row }
 import ./seams { Wrap }
 import ./shape { Shape }
-import ./stagger { Stagger }
+import ./stagger { Stagger, Staggered }
 
-pub fn open_shapes() -> List<Shape> {
-  var shapes = List<Shape>()
+// A shape, with the offsets by which it repeats. They're written out here, so that the model
+// doesn't learn them from the code that it checks.
+pub data Sample { shape: Shape, cells: List<Hex>, periods: List<Hex> }
+
+// Whether an offset is made of whole periods, so that it leads back to the same cell.
+pub fn Sample.repeats_by(self, offset: Hex) -> Bool {
+  match @periods {
+    [a, b] => cross(offset, a) % cross(a, b) == 0 and cross(offset, b) % cross(a, b) == 0
+    [a] => cross(offset, a) == 0 and offset.length() % a.length() == 0
+    else => offset == Hex(0, 0)
+  }
+}
+
+fn cross(a: Hex, b: Hex) -> Int { a.q * b.r - a.r * b.q }
+
+// The plain version of `Shape.locate`.
+pub fn Sample.locate(self, cell: Hex) -> Hex? {
+  @cells.first_where(home => @repeats_by(cell.minus(home)))
+}
+
+// Returns another name for a cell, which is beyond every edge that's joined.
+pub fn Sample.far_name(self, cell: Hex, laps: Int) -> Hex {
+  var name = cell
+  for period in @periods { name = name.plus(Hex(period.q * laps, period.r * laps)) }
+  name
+}
+
+// An open shape, with the period of each join that it accepts.
+data Outline { shape: Shape, across: Hex? = none, down: Hex? = none }
+
+fn outlines() -> List<Outline> {
+  var found = List<Outline>()
   for stagger in Stagger.all {
     for (width, height) in [
       (1, 1),
@@ -19,36 +50,75 @@ pub fn open_shapes() -> List<Shape> {
       (5, 6),
       (8, 3),
     ] {
-      shapes.push(Shape.rectangle(width, height, stagger))
+      found.push(rectangle(width, height, stagger))
     }
   }
 
   for size in 0..=4 {
-    shapes.append([Shape.hexagon(size), Shape.triangle(size, :up), Shape.triangle(size, :down)])
-  }
-
-  shapes + [
-    custom([(2, 5), (2, 5), (2, 5)]),             // a wide parallelogram
-    custom(List.filled(9, (0, 2))),               // a tall one
-    custom([(0, 2), (-1, 3), (-2, 4), (-1, 2)]),  // a barrel
-    custom([(0, 3), (4, 3), (-5, 3), (-2, 3)]),   // equal rows that drift apart
-    custom([(0, 4), (0, 1), (0, 0), (-1, 4)]),    // a bay and an empty row
-    custom([(10, 2), (9, 3), (9, 2)]),            // a hexagon away from (0, 0)
-  ]
-}
-
-// Returns those shapes as they are, and wrapped in each way that's accepted.
-pub fn all_shapes() -> List<Shape> {
-  var shapes = open_shapes()
-  for shape in open_shapes() {
-    for wrap in Wrap.all {
-      shapes.push(shape.wrapped(wrap) catch _ { continue })
+    for shape in [Shape.hexagon(size), Shape.triangle(size, :up), Shape.triangle(size, :down)] {
+      found.push(Outline { shape, across: if shape.size() == 1 { Hex(1, 0) } else { none } })
     }
   }
 
-  shapes
+  wide = custom([(2, 5), (2, 5), (2, 5)])
+  tall = custom(List.filled(9, (0, 2)))
+  barrel = custom([(0, 2), (-1, 3), (-2, 4), (-1, 2)])
+  drifting = custom([(0, 3), (4, 3), (-5, 3), (-2, 3)])
+  bay = custom([(0, 4), (0, 1), (0, 0), (-1, 4)])
+  comb = custom([(0, 6), (0, 1), (-1, 5), (0, 0), (2, 1), (-2, 2), (-3, 7)])
+  found + [
+    Outline { shape: wide, across: Hex(5, 0), down: Hex(0, 3) },
+    Outline { shape: tall, across: Hex(2, 0), down: Hex(0, 9) },
+    Outline { shape: barrel, down: Hex(-2, 4) },
+    Outline { shape: drifting, across: Hex(3, 0), down: Hex(-2, 4) },
+    Outline { shape: bay, down: Hex(-2, 4) },
+    Outline { shape: comb },
+    Outline { shape: distant_hexagon() },
+  ]
 }
+
+fn rectangle(width: Int, height: Int, stagger: Stagger) -> Outline {
+  is_by_rows = stagger is :odd_rows | :even_rows
+  Outline {
+    shape: Shape.rectangle(width, height, stagger),
+    across: if is_by_rows or width % 2 == 0 { stagger.to_hex(Staggered(width, 0)) } else { none },
+    down: if not is_by_rows or height % 2 == 0 {
+      stagger.to_hex(Staggered(0, height))
+    } else {
+      none
+    },
+  }
+}
+
+fn distant_hexagon() -> Shape { custom([(10, 2), (9, 3), (9, 2)]) }
 
 fn custom(runs: [(Int, Int)]) -> Shape {
   Shape.of_rows(runs.map(((start, length)) => Row { start, length }), -1)
 }
+
+pub fn open_shapes() -> List<Shape> { outlines().map(outline => outline.shape) }
+
+// Returns those shapes as they are, and wrapped in each way that should be accepted.
+pub fn all_samples() -> List<Sample> {
+  var samples = List<Sample>()
+  for Outline { shape, across, down } in outlines() {
+    samples.push(Sample { shape, cells: shape.cells(), periods: [] })
+    if across is some(a) { samples.push(joined(shape, :left_right, [a])) }
+    if down is some(b) { samples.push(joined(shape, :top_bottom, [b])) }
+    if across is some(a) and down is some(b) { samples.push(joined(shape, :all_edges, [a, b])) }
+  }
+
+  for radius in 0..=4 { samples.push(honeycomb(Shape.hexagon(radius), radius)) }
+  for stagger in Stagger.all { samples.push(honeycomb(Shape.rectangle(1, 1, stagger), 0)) }
+  samples + [honeycomb(distant_hexagon(), 1)]
+}
+
+fn joined(shape: Shape, wrap: Wrap, periods: [Hex]) -> Sample {
+  Sample { shape: shape.wrapped(wrap), cells: shape.cells(), periods }
+}
+
+fn honeycomb(shape: Shape, radius: Int) -> Sample {
+  joined(shape, :all_edges, [Hex(2 * radius + 1, -radius), Hex(radius, radius + 1)])
+}
+
+pub fn all_shapes() -> List<Shape> { all_samples().map(sample => sample.shape) }

@@ -1,4 +1,5 @@
 import ./rows { Row }
+import ./samples { all_samples }
 import ./shape { Shape }
 import ./stagger { Stagger, Staggered }
 
@@ -32,6 +33,13 @@ test "a rectangle wraps by its staggered rows and columns, unless their count is
     })
 
     expect shape.slot_of(cell) == plain.slot_of(home) and shape.locate(cell) == plain.locate(home)
+  }
+}
+
+test "a lookup arrives at the cell that's a whole number of periods away" {
+  around = each(Hex(0, 0), Hex(1 << 50, 1), Hex(-1 << 50, 1 << 51), Hex(3, -1 << 50))
+  for sample in all_samples() {
+    for cell in around.spiral(10) { expect sample.shape.locate(cell) == sample.locate(cell) }
   }
 }
 

@@ -1,4 +1,4 @@
-import ./samples { all_shapes, open_shapes }
+import ./samples { Sample, all_samples, all_shapes, open_shapes }
 import ./stagger { Staggered }
 
 // Checks that the shape has just the cells that pass the test, and a slot of its own for each.
@@ -117,11 +117,11 @@ test "with all edges joined, each direction leads into every cell exactly once" 
 
 // The plain version of `distance`: spreads over the endless plane, and notes when each slot is
 // first reached.
-fn distances_from(shape: Shape, center: Hex) -> Map<Hex, Int> {
+fn distances_from(sample: Sample, center: Hex) -> Map<Hex, Int> {
   var distances = Map<Hex, Int>(), radius = 0
-  while distances.size < shape.size() {
+  while distances.size < sample.cells.size {
     for cell in center.ring(radius) {
-      if shape.locate(cell) is some(home) { _ = distances.get_or_insert(home, radius) }
+      if sample.locate(cell) is some(home) { _ = distances.get_or_insert(home, radius) }
     }
 
     radius += 1
@@ -131,9 +131,10 @@ fn distances_from(shape: Shape, center: Hex) -> Map<Hex, Int> {
 }
 
 test "rings and spirals have each cell once, at its shortest distance" {
-  for shape in all_shapes() {
-    for center in shape.cells() {
-      distances = distances_from(shape, center)
+  for sample in all_samples() {
+    shape = sample.shape
+    for center in sample.cells {
+      distances = distances_from(sample, center)
       var spiral = List<Hex>()
       for radius in 0..=(distances.values().max() else 0) + 1 {
         ring = shape.ring(center, radius)
@@ -155,6 +156,36 @@ test "on an open map, a spiral is the plane's with the missing cells left out" {
       expect shape.spiral(center, 4) == center.spiral(4).filter(cell => shape.has(cell))
     }
   }
+}
+
+test "a cell beyond a joined edge gets the same answers as the one that it stands for" {
+  laps = each(-1, 3, 1 << 50)
+  for sample in all_samples() {
+    shape = sample.shape
+    for cell in sample.cells {
+      far = sample.far_name(cell, laps)
+      expect shape.neighbors(far) == shape.neighbors(cell)
+      for radius in [0, 1, 2, 1000] {
+        expect shape.ring(far, radius) == shape.ring(cell, radius)
+        expect shape.spiral(far, radius) == shape.spiral(cell, radius)
+      }
+
+      for other in [sample.cells[0], sample.cells[sample.cells.size / 2]] {
+        expect shape.offset_between(far, other) == shape.offset_between(cell, other)
+        expect shape.offset_between(other, far) == shape.offset_between(other, cell)
+        expect shape.distance(far, other) == shape.distance(other, far)
+        expect shape.line(far, other) == shape.line(cell, other)
+        expect shape.line(other, far) == shape.line(other, cell)
+      }
+    }
+  }
+}
+
+test "a center at the end of Int's range is a cell of a wrapped map like any other" {
+  shape = Shape.rectangle(2, 2, :odd_columns).wrapped(:all_edges)
+  center = each(Hex(6, 6), Hex(Int.max_value(), Int.min_value()))
+  expect Set.of(shape.spiral(center, 1)) == Set.of(shape.cells())
+  expect shape.ring(center, 1).size == 3 and shape.distance(center, center) == 0
 }
 
 test "any radius is answered at once" {

@@ -1,3 +1,5 @@
+import ./samples { squared_miss }
+
 test "the neighbors are listed clockwise from the east" {
   expect Hex(2, 3).neighbors() == [Hex(3, 3), Hex(2, 4), Hex(1, 4), Hex(1, 3), Hex(2, 2), Hex(3, 2)]
 }
@@ -76,11 +78,4 @@ test "each cell of a line is the nearest to its point on the true line" (q: i8, 
     miss = squared_miss(offset, point, steps)
     expect offset.neighbors().all(other => squared_miss(other, point, steps) >= miss)
   }
-}
-
-// Returns the squared distance, as a ruler would measure it, from `cell * scale` to the point.
-fn squared_miss(cell: Hex, point: Hex, scale: Int) -> Int {
-  q = cell.q * scale - point.q
-  r = cell.r * scale - point.r
-  q * q + q * r + r * r
 }

@@ -122,3 +122,10 @@ fn honeycomb(shape: Shape, radius: Int) -> Sample {
 }
 
 pub fn all_shapes() -> List<Shape> { all_samples().map(sample => sample.shape) }
+
+// Returns the squared distance, as a ruler would measure it, from `cell * scale` to the point.
+pub fn squared_miss(cell: Hex, point: Hex, scale: Int) -> Int {
+  q = cell.q * scale - point.q
+  r = cell.r * scale - point.r
+  q * q + q * r + r * r
+}

@@ -1,4 +1,4 @@
-import ./samples { Sample, all_samples, all_shapes, open_shapes }
+import ./samples { Sample, all_samples, all_shapes, open_shapes, squared_miss }
 import ./stagger { Staggered }
 
 // Checks that the shape has just the cells that pass the test, and a slot of its own for each.
@@ -221,6 +221,37 @@ test "a line is unbroken and is the same both ways, in any rectangle, triangle o
   }
 }
 
+// The plain version of `line`: takes evenly spaced points along the true line, and keeps the
+// nearest cell to each one if that's on the map.
+fn ruled_line(sample: Sample, from: Hex, offset: Hex) -> List<Hex> {
+  steps = offset.length()
+  var cells: List<Hex> = [from]
+  for index in 1..=steps {
+    point = Hex(from.q * steps + offset.q * index, from.r * steps + offset.r * index)
+    candidates = Hex(point.q / steps, point.r / steps).spiral(2)
+    least = candidates.map(cell => squared_miss(cell, point, steps)).min()
+    nearest = candidates.filter(cell => squared_miss(cell, point, steps) == least)
+    preferred = nearest.sorted_by(cell => (-cell.r, -cell.q))
+    if preferred.filter_map(cell => sample.locate(cell)).first() is some(cell) { cells.push(cell) }
+  }
+
+  cells
+}
+
+test "a line has each cell of the map that a ruler would pass, in every shape" {
+  for sample in all_samples() {
+    for from in sample.cells {
+      for to in sample.cells {
+        offset = sample.shape.offset_between(from, to)
+        line = sample.shape.line(from, to)
+        expect sample.locate(from.plus(offset)) == to
+        expect line == ruled_line(sample, from, offset)
+        expect sample.shape.line(to, from) == line.reversed()
+      }
+    }
+  }
+}
+
 test "a line crosses a joined edge if that's shorter" {
   shape = Shape.rectangle(8, 2).wrapped(:left_right)
   expect shape.line(Hex(1, 0), Hex(6, 0)) == [Hex(1, 0), Hex(0, 0), Hex(7, 0), Hex(6, 0)]
@@ -230,6 +261,11 @@ test "a line crosses a joined edge if that's shorter" {
 test "a line across a bay has only the cells that are on the map" {
   shape = Shape.of_rows([2, 1, 2].map(length => Row { start: 0, length }))
   expect shape.line(Hex(1, 0), Hex(1, 2)) == [Hex(1, 0), Hex(1, 2)]
+}
+
+test "a line across several bays has the cells between them" {
+  shape = Shape.of_rows([2, 1, 2, 0, 1, 2, 2].map(length => Row { start: 0, length }))
+  expect shape.line(Hex(1, 0), Hex(1, 6)) == [Hex(1, 0), Hex(1, 2), Hex(1, 5), Hex(1, 6)]
 }
 
 test "a center or an end that's off the map is refused" {

@@ -41,6 +41,16 @@ test "map and each give every cell with its own value" {
   expect visited == grid.shape.cells()
 }
 
+test "a grid that's mapped or filled keeps its shape, with the same edges joined" {
+  for shape in all_shapes() {
+    expect numbered(shape).shape == shape and Grid.filled(shape, 0).shape == shape
+    expect Grid.filled_by(shape, cell => cell).shape == shape
+    mapped = numbered(shape).map((cell, slot) => (cell, slot))
+    expect mapped.shape == shape
+    expect mapped.values() == shape.cells().map(cell => (cell, shape.slot_of(cell) else -1))
+  }
+}
+
 data Found { cell: Hex }
 
 test "each stops at its closure's first failure" {
@@ -66,6 +76,32 @@ test "a region that's copied across a joined edge stays in one piece" {
   region = grid.copy_around(Hex(6, 0), 1)
   expect region == grid.copy_region(Hex(0, 0), Hex(0, 0).spiral(1))
   expect region.size() == 7 and region.get(Hex(-1, 0)) == 5
+}
+
+test "a copy around a cell has each cell within the radius once, at its shortest offset" {
+  radius = each(Int.min_value(), -1, 0, 1, 2, 3, 5)
+  laps = each(0, 1 << 50)
+  for sample in all_samples() {
+    grid = Grid.filled_by(sample.shape, cell => cell)
+    for center in sample.cells {
+      region = grid.copy_around(sample.far_name(center, laps), radius)
+      within = center.spiral(radius).filter_map(cell => sample.locate(cell))
+      var copied = List<Hex>()
+      region.each((offset, cell) => {
+        expect sample.locate(center.plus(offset)) == cell
+        expect offset.length() == sample.shape.distance(center, cell)
+        copied.push(cell)
+      })
+
+      expect Set.of(copied) == Set.of(within)
+      expect copied == sample.shape.spiral(center, radius)
+    }
+  }
+}
+
+test "a copy around a cell that's off the map is refused, whatever the radius" {
+  grid = numbered(Shape.hexagon(1))
+  expect grid.copy_around(Hex(2, 0), each(-1, 0, 3)) fails OffMap { cell: Hex { q: 2, r: 0 } }
 }
 
 test "a stamp writes what fits and reports the rest" {

@@ -1,5 +1,8 @@
 // Uses the package as another program would, through its public names alone.
-import hexgrid { Direction, Grid, Hex, OffMap, Offset, Region, Row, Shape, Stagger, Staggered }
+import hexgrid {
+  Direction, Grid, Hex, OffMap, Offset, Region, Row, Shape, ShapeError, Stagger, Staggered,
+  WrapError, WrongCount,
+}
 
 test "the example in README.md" {
   shape = Shape.rectangle(8, 6, :odd_rows).wrapped(:left_right)
@@ -40,3 +43,12 @@ test "a large wrapped map has no open edge" {
 }
 
 expect Offset.of(Hex(Int.min_value(), 0)) is none
+
+test "each failure says what was wrong" {
+  expect "{ShapeError.negative_size(-2)}" == "a shape can't have a size of -2"
+  expect "{ShapeError.too_large}".contains("more than 2^48 cells")
+  expect "{WrapError.no_cells}".contains("no cells")
+  expect "{WrapError.unequal_edges}".contains("differ in length")
+  expect "{OffMap { cell: Hex(1, -2) }}" == "(1, -2) is off the map"
+  expect "{WrongCount { cells: 3, values: 2 }}" == "the shape has 3 cells, but there are 2 values"
+}

@@ -153,6 +153,37 @@ pub proof fn the_opposite_step_leads_back(cell: Hex, direction: Direction) {
   claim cell.distance_to(cell.step(direction)) == 1
 }
 
+// No step gains more than one, and some step always does.
+pub proof fn distance_is_the_fewest_steps(from: Hex, to: Hex) {
+  claim from.distance_to(to) >= 0 and (from.distance_to(to) == 0) == (from == to)
+  claim every direction: Direction {
+    from.step(direction).distance_to(to) >= from.distance_to(to) - 1
+  }
+
+  claim from == to or any direction in Direction.all {
+    from.step(direction).distance_to(to) == from.distance_to(to) - 1
+  }
+}
+
+// Each step east becomes one to the southeast, and each step southeast one to the southwest.
+pub proof fn a_turn_is_sixty_degrees_clockwise(cell: Hex, direction: Direction) {
+  claim cell.rotated() == Hex(0, 0).step(:southeast, cell.q).step(:southwest, cell.r)
+  claim direction.offset().rotated() == direction.rotated().offset()
+}
+
+pub proof fn turns_add_up(cell: Hex, turns: Int) {
+  require turns < Int.max_value()
+
+  claim cell.rotated(0) == cell
+  claim cell.rotated(turns + 1) == cell.rotated(turns).rotated()
+}
+
+pub proof fn a_mirror_swaps_the_other_two_axes(cell: Hex) {
+  claim cell.mirrored(:q).q == cell.q and cell.mirrored(:q).r == -cell.q - cell.r
+  claim cell.mirrored(:r).r == cell.r and cell.mirrored(:r).q == -cell.q - cell.r
+  claim cell.mirrored(:s).q == cell.r and cell.mirrored(:s).r == cell.q
+}
+
 pub proof fn six_turns_restore_a_cell(cell: Hex) {
   claim cell.rotated().rotated().rotated().rotated().rotated().rotated() == cell
 }

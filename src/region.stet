@@ -41,6 +41,7 @@ pub fn Region.each<T: Owned, E>(self, visit: fn(Hex, T) fails E) fails E {
 // Turns clockwise around the anchor, by 60 degrees for each turn. Negative turns go the other way.
 pub fn Region.rotated<T: Owned + Copy>(self, turns: Int = 1) -> Region<T> {
   claim every offset: Offset { identical(result.get(offset.rotated(turns)), @get(offset)) }
+  claim result.size() == @size()
 
   var cells = Map<Offset, T>()
   cells.reserve(@cells.size)
@@ -62,6 +63,7 @@ pub fn Region.rotated<T: Owned + Copy>(self, turns: Int = 1) -> Region<T> {
 // Mirrors every offset, as `Hex.mirrored` does. Turning the result gives the other mirror images.
 pub fn Region.mirrored<T: Owned + Copy>(self, kept: Axis) -> Region<T> {
   claim every offset: Offset { identical(result.get(offset.mirrored(kept)), @get(offset)) }
+  claim result.size() == @size()
 
   var cells = Map<Offset, T>()
   cells.reserve(@cells.size)

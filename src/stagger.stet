@@ -41,3 +41,16 @@ pub proof fn conversions_undo_each_other(stagger: Stagger, cell: Hex, staggered:
   claim stagger.to_hex(stagger.from_hex(cell)) == cell
   claim stagger.from_hex(stagger.to_hex(staggered)) == staggered
 }
+
+// A cell's center is q + r/2 cells to the right if the top is a point, and r + q/2 cells down if
+// it's flat. Both sides are doubled here, to keep them whole.
+pub proof fn only_the_named_lines_are_pushed(stagger: Stagger, column: Int, row: Int) {
+  spec cell = stagger.to_hex(Staggered { column, row })
+
+  claim match stagger {
+    :odd_rows => cell.r == row and 2 * cell.q + cell.r == 2 * column + row.floor_mod(2)
+    :even_rows => cell.r == row and 2 * cell.q + cell.r == 2 * column - row.floor_mod(2)
+    :odd_columns => cell.q == column and 2 * cell.r + cell.q == 2 * row + column.floor_mod(2)
+    :even_columns => cell.q == column and 2 * cell.r + cell.q == 2 * row - column.floor_mod(2)
+  }
+}

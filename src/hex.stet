@@ -40,25 +40,54 @@ pub fn Hex.neighbors(self) -> List<Hex> { Direction.all.map(direction => @step(d
 
 // Returns the cells that are exactly `radius` steps away, clockwise from the east.
 pub fn Hex.ring(self, radius: Int) -> List<Hex> {
+  claim every cell: Hex {
+    lists_once_if(result, cell, steps_between(self, cell) == radius)
+  }
+
   var cells = List<Hex>()
-  @walk_ring(radius, cell => cells.push(cell))
+  @walk_ring(radius, (cell, place) => {
+    invariant every other: Hex {
+      lists_once_if(cells, other, @is_walked(other, radius, radius, place))
+    }
+
+    cells.push(cell)
+  })
+
   cells
 }
 
 // Returns the cells that are at most `radius` steps away: this one, and then each ring in turn.
 pub fn Hex.spiral(self, radius: Int) -> List<Hex> {
+  claim every cell: Hex {
+    lists_once_if(result, cell, steps_between(self, cell) <= radius)
+  }
+
   var cells = List<Hex>()
-  for distance in 0..=radius { @walk_ring(distance, cell => cells.push(cell)) }
+  for distance in 0..=radius {
+    invariant every other: Hex {
+      lists_once_if(cells, other, steps_between(self, other) < distance)
+    }
+
+    @walk_ring(distance, (cell, place) => {
+      invariant every other: Hex {
+        lists_once_if(cells, other, @is_walked(other, 0, distance, place))
+      }
+
+      cells.push(cell)
+    })
+  }
+
   cells
 }
 
-internal fn Hex.walk_ring(self, radius: Int, visit: fn(Hex)) {
-  if radius < 0 { return }
-  if radius == 0 { visit(self) }
-  for direction in Direction.all {
+// Visits each cell of a ring with its place in the ring, by which a proof can say what's been done.
+internal fn Hex.walk_ring(self, radius: Int, visit: fn(Hex, Int)) {
+  if radius == 0 { visit(self, 0) }
+  if radius <= 0 { return }
+  for side, direction in Direction.all {
     corner = @step(direction, radius)
     along = direction.rotated(2)
-    for count in 0..radius { visit(corner.step(along, count)) }
+    for count in 0..radius { visit(corner.step(along, count), side * radius + count) }
   }
 }
 
@@ -148,6 +177,38 @@ pub fn Direction.rotated(self, turns: Int = 1) -> Direction {
 
 pub fn Direction.opposite(self) -> Direction { @rotated(3) }
 
+// This is `Hex.length`, for numbers of any size.
+internal spec fn reach(q: Int, r: Int) -> Int {
+  max(max(max(q, -q), max(r, -r)), max(q + r, -q - r))
+}
+
+// This is `Hex.distance_to`, for cells that are any distance apart.
+pub spec fn steps_between(a: Hex, b: Hex) -> Int { reach(b.q - a.q, b.r - a.r) }
+
+// Whether a list has the cell exactly once if it belongs there, and otherwise doesn't have it.
+pub spec fn lists_once_if(cells: [Hex], cell: Hex, belongs: Bool) -> Bool {
+  cells.count_of(cell) == if belongs { 1 } else { 0 }
+}
+
+// Whether a walk that began with the ring `nearest` has passed a cell, by the time that it comes to
+// this place in the ring `radius`.
+internal spec fn Hex.is_walked(self, cell: Hex, nearest: Int, radius: Int, place: Int) -> Bool {
+  steps = steps_between(self, cell)
+  nearest <= steps < radius or (steps == radius and place_in_ring(cell.q - @q, cell.r - @r) < place)
+}
+
+// How many cells come before an offset in its ring.
+spec fn place_in_ring(q: Int, r: Int) -> Int {
+  s = -q - r
+  radius = reach(q, r)
+  if q > 0 and r >= 0 { return r }
+  if s < 0 and q <= 0 { return radius - q }
+  if r > 0 and s >= 0 { return 2 * radius + s }
+  if q < 0 and r <= 0 { return 3 * radius - r }
+  if s > 0 and q >= 0 { return 4 * radius + q }
+  5 * radius - s
+}
+
 pub proof fn the_opposite_step_leads_back(cell: Hex, direction: Direction) {
   claim cell.step(direction).step(direction.opposite()) == cell
   claim cell.distance_to(cell.step(direction)) == 1
@@ -155,6 +216,7 @@ pub proof fn the_opposite_step_leads_back(cell: Hex, direction: Direction) {
 
 // No step gains more than one, and some step always does.
 pub proof fn distance_is_the_fewest_steps(from: Hex, to: Hex) {
+  claim from.distance_to(to) == steps_between(from, to)
   claim from.distance_to(to) >= 0 and (from.distance_to(to) == 0) == (from == to)
   claim every direction: Direction {
     from.step(direction).distance_to(to) >= from.distance_to(to) - 1

@@ -1,7 +1,7 @@
 // Wraps a hexagon. Its copies fit together as the cells themselves do, six around each one, so
 // every side is joined to the opposite one.
 
-import ./hex { Hex }
+import ./hex { Hex, reach }
 import ./rows { Count, Rows, limit }
 
 internal data Honeycomb { center: Hex, radius: Count }
@@ -87,9 +87,6 @@ spec fn Honeycomb.is_period(self, q: Int, r: Int) -> Bool {
     or (q == -@radius - 1 and r == long)
     or (q == @radius + 1 and r == -long)
 }
-
-// This is `Hex.length`, for numbers of any size.
-spec fn reach(q: Int, r: Int) -> Int { max(max(max(q, -q), max(r, -r)), max(q + r, -q - r)) }
 
 internal spec fn Honeycomb.fits(self, rows: Rows) -> Bool {
   rows.spans.size == 2 * @radius + 1

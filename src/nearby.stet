@@ -38,7 +38,7 @@ pub fn Shape.line(self, from: Hex, to: Hex) -> List<Hex> fails OffMap {
 fn Shape.walk(self, center: Hex, nearest: Int, farthest: Int) -> List<Hex> {
   var cells = List<Hex>()
   for radius in nearest..=farthest {
-    center.walk_ring(radius, cell => {
+    center.walk_ring(radius, (cell, _) => {
       // A walk on a wrapped map can reach a cell in several ways, and only one of them counts.
       if @locate(cell) is some(home) and @shortest(home.minus(center)) == cell.minus(center) {
         cells.push(home)

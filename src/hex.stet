@@ -94,16 +94,41 @@ internal fn Hex.walk_ring(self, radius: Int, visit: fn(Hex, Int)) {
 // Returns the cells that a straight line passes, one for each step, including both ends. Where it
 // runs exactly between two cells, it takes the one with the greater r, or else the greater q, so
 // the way back has the same cells.
-pub fn Hex.line_to(self, end: Hex) -> List<Hex> { @line_preferring(end, _ => true) }
+pub fn Hex.line_to(self, end: Hex) -> List<Hex> {
+  claim is_line(result, self, end)
+
+  @line_preferring(end, _ => true)
+}
 
 // This is `line_to`, except that a tie goes the other way if its usual cell isn't wanted.
 internal fn Hex.line_preferring(self, end: Hex, is_wanted: fn(Hex) -> Bool) -> List<Hex> {
+  claim is_line(result, self, end)
+  claim every step, taken in result {
+    every other: Hex {
+      if passes(self, end, step, other) and is_wanted(other) { is_wanted(taken) }
+    }
+  }
+
   Bearing { length, corner, past_corner } = end.minus(self).bearing()
   sideways = corner.rotated(2)
 
+  proof only_the_ends_are_passed_there(self, end)
+
   // The line is to the side of the cell's center by `error / (2 * length)` of a step.
   var cells: List<Hex> = [self], cell = self, error = 0
-  for _ in 0..length {
+  for done in 0..length {
+    invariant cells.size == done + 1 and (-length < error <= length or length == 0)
+    invariant past_corner > 0 or error == 0
+    invariant is_beside(self, end, done, cell, sideways, error)
+    invariant cells[done] == cell or (error == length and is_step(cell, sideways, cells[done]))
+    invariant cells[0] == self and is_unbroken(cells)
+    invariant every step, taken in cells { passes(self, end, step, taken) }
+    invariant every step, taken in cells {
+      every other: Hex {
+        if passes(self, end, step, other) and is_wanted(other) { is_wanted(taken) }
+      }
+    }
+
     cell = cell.step(corner)
     error += 2 * past_corner
     if error > length {
@@ -111,9 +136,13 @@ internal fn Hex.line_preferring(self, end: Hex, is_wanted: fn(Hex) -> Bool) -> L
       error -= 2 * length
     }
 
-    cells.push(if error == length { break_tie(cell, cell.step(sideways), is_wanted) } else { cell })
+    proof only_a_tie_passes_two_cells(self, end, done + 1, cell, sideways, error)
+    next = if error == length { break_tie(cell, cell.step(sideways), is_wanted) } else { cell }
+    prove steps_between(cells[done], next) == 1 by { cases corner }
+    cells.push(next)
   }
 
+  proof only_the_ends_are_passed_there(self, end)
   cells
 }
 
@@ -126,6 +155,14 @@ fn break_tie(a: Hex, b: Hex, is_wanted: fn(Hex) -> Bool) -> Hex {
 internal data Bearing { length: Int, corner: Direction, past_corner: Int }
 
 internal fn Hex.bearing(self) -> Bearing {
+  claim result.length == reach(@q, @r) and 0 <= result.past_corner < max(result.length, 1)
+  claim @q
+    == result.length * result.corner.offset().q
+      + result.past_corner * result.corner.rotated(2).offset().q
+  claim @r
+    == result.length * result.corner.offset().r
+      + result.past_corner * result.corner.rotated(2).offset().r
+
   for corner in Direction.all {
     turned = @rotated(-Int(corner))
     if turned.q > 0 and turned.r >= 0 {
@@ -184,6 +221,45 @@ internal spec fn reach(q: Int, r: Int) -> Int {
 
 // This is `Hex.distance_to`, for cells that are any distance apart.
 pub spec fn steps_between(a: Hex, b: Hex) -> Int { reach(b.q - a.q, b.r - a.r) }
+
+// Whether the cells go from one end to the other along the true line, with one for each step.
+pub spec fn is_line(cells: [Hex], from: Hex, to: Hex) -> Bool {
+  cells.size == steps_between(from, to) + 1
+    and cells[0] == from
+    and cells[cells.size - 1] == to
+    and is_unbroken(cells)
+    and every step, cell in cells { passes(from, to, step, cell) }
+}
+
+spec fn is_unbroken(cells: [Hex]) -> Bool {
+  every step in 1..cells.size { steps_between(cells[step - 1], cells[step]) == 1 }
+}
+
+// Whether the true line is within half a step of a cell's center, once it has gone this many steps.
+pub spec fn passes(from: Hex, to: Hex, step: Int, cell: Hex) -> Bool {
+  (q, r) = miss(from, to, step, cell)
+  if from == to { cell == from } else { 2 * reach(q, r) <= steps_between(from, to) }
+}
+
+// The offset from a cell's center to the true line's point at a step. It's multiplied by the line's
+// length, to keep it whole.
+spec fn miss(from: Hex, to: Hex, step: Int, cell: Hex) -> (Int, Int) {
+  length = steps_between(from, to)
+  (
+    step * (to.q - from.q) - length * (cell.q - from.q),
+    step * (to.r - from.r) - length * (cell.r - from.r),
+  )
+}
+
+// Whether that offset is `error / 2` steps to the given side.
+spec fn is_beside(from: Hex, to: Hex, step: Int, cell: Hex, side: Direction, error: Int) -> Bool {
+  (q, r) = miss(from, to, step, cell)
+  2 * q == error * side.offset().q and 2 * r == error * side.offset().r
+}
+
+spec fn is_step(from: Hex, direction: Direction, to: Hex) -> Bool {
+  to.q - from.q == direction.offset().q and to.r - from.r == direction.offset().r
+}
 
 // Whether a list has the cell exactly once if it belongs there, and otherwise doesn't have it.
 pub spec fn lists_once_if(cells: [Hex], cell: Hex, belongs: Bool) -> Bool {
@@ -257,4 +333,29 @@ pub proof fn turning_never_stretches(a: Hex, b: Hex, turns: Int) {
 pub proof fn mirroring_never_stretches(a: Hex, b: Hex, kept: Axis) {
   claim a.mirrored(kept).distance_to(b.mirrored(kept)) == a.distance_to(b)
   claim a.mirrored(kept).mirrored(kept) == a
+}
+
+proof fn only_a_tie_passes_two_cells(
+  from: Hex,
+  to: Hex,
+  step: Int,
+  cell: Hex,
+  side: Direction,
+  error: Int,
+) {
+  spec length = steps_between(from, to)
+
+  require -length < error <= length, is_beside(from, to, step, cell, side, error)
+
+  claim every other: Hex {
+    passes(from, to, step, other)
+      == (other == cell or (error == length and is_step(cell, side, other)))
+  }
+}
+
+proof fn only_the_ends_are_passed_there(from: Hex, to: Hex) {
+  claim every cell: Hex { passes(from, to, 0, cell) == (cell == from) }
+  claim every cell: Hex {
+    passes(from, to, steps_between(from, to), cell) == (cell == to)
+  }
 }

@@ -2,6 +2,7 @@
 // every side is joined to the opposite one.
 
 import ./hex { Hex, reach }
+import ./periods { Laps, Periods }
 import ./rows { Count, Rows, limit }
 
 internal data Honeycomb { center: Hex, radius: Count }
@@ -30,12 +31,19 @@ internal fn Honeycomb.fold(self, cell: Hex) -> Hex {
     @is_period(cell.q - result.q, cell.r - result.r)
   }
 
+  claim @periods().make_up(cell.q - result.q, cell.r - result.r)
+
   q = i128(cell.q) - @center.q
   r = i128(cell.r) - @center.r
 
   // Most lookups are a single step over the edge, and need no division.
   is_near = max(max(q.abs(), r.abs()), (q + r).abs()) <= @radius + 1
-  @center.plus(@shortest(if is_near { Hex(Int(q), Int(r)) } else { @brought_near(q, r) }))
+  near = if is_near { Hex(Int(q), Int(r)) } else { @brought_near(q, r) }
+  inside = @shortest(near)
+  proof @periods().go_around(0, 0)
+  proof @nearest_copies_repeat(inside.q - near.q, inside.r - near.r)
+  proof @periods().subtract(q - near.q, r - near.r, inside.q - near.q, inside.r - near.r)
+  @center.plus(inside)
 }
 
 // Takes whole copies of the hexagon off an offset, to leave one of at most `2 * radius + 1` steps.
@@ -44,6 +52,7 @@ fn Honeycomb.brought_near(self, q: i128, r: i128) -> Hex {
 
   claim never panics
   claim reach(result.q, result.r) <= 2 * @radius + 1
+  claim @periods().make_up(q - result.q, r - result.r)
 
   // This solves `(q, r) == x * a + y * b`, and rounds x and y to the nearest whole numbers.
   a = @period()
@@ -52,6 +61,7 @@ fn Honeycomb.brought_near(self, q: i128, r: i128) -> Hex {
   x = (q * b.r - r * b.q + area / 2).floor_div(area)
   y = (r * a.q - q * a.r + area / 2).floor_div(area)
   proof remainder_is_near(@radius, q, r, x, y)
+  proof @periods().go_around(x, y)
   Hex(Int(q - x * a.q - y * b.q), Int(r - x * a.r - y * b.r))
 }
 
@@ -75,6 +85,10 @@ fn Honeycomb.shortest(self, offset: Hex) -> Hex {
 
 // Returns the offset to one of the six nearest copies. Turning it gives the others.
 fn Honeycomb.period(self) -> Hex { Hex(2 * @radius + 1, -@radius) }
+
+internal spec fn Honeycomb.periods(self) -> Periods {
+  Periods { across: Hex(2 * @radius + 1, -@radius), down: Hex(@radius, @radius + 1) }
+}
 
 // Whether an offset is that of the hexagon itself or of one of the six nearest copies.
 spec fn Honeycomb.is_period(self, q: Int, r: Int) -> Bool {
@@ -102,6 +116,34 @@ internal proof fn Honeycomb.leads_back(self, rows: Rows, from: Hex, step: Hex, t
 
   claim @fold(to.minus(step)) == from
   claim if rows.holds(to.minus(step)) { to.minus(step) == from }
+}
+
+proof fn Honeycomb.nearest_copies_repeat(self, q: Int, r: Int) {
+  require @is_period(q, r)
+
+  claim @periods().make_up(q, r)
+
+  @periods().go_around(0, 0)
+  @periods().go_around(1, 0)
+  @periods().go_around(0, 1)
+  @periods().go_around(-1, 1)
+  @periods().go_around(-1, 0)
+  @periods().go_around(0, -1)
+  @periods().go_around(1, -1)
+}
+
+// No two copies of the hexagon overlap.
+internal proof fn Honeycomb.copies_are_apart(self, q: Int, r: Int) {
+  require @periods().make_up(q, r)
+
+  claim (q == 0 and r == 0) or reach(q, r) > 2 * @radius
+
+  prove every laps: Laps {
+    if @periods().come_to(laps, q, r) { (q == 0 and r == 0) or reach(q, r) > 2 * @radius }
+  } by {
+    mul_nonnegative(laps.across.abs(), @radius)
+    mul_nonnegative(laps.down.abs(), @radius)
+  }
 }
 
 // Rounding leaves at most half of each period, and those two halves add up to a short offset.

@@ -3,6 +3,7 @@
 
 import ./hex { Hex }
 import ./honeycomb { Honeycomb }
+import ./periods { Laps, Periods }
 import ./rows { Coordinate, Rows }
 
 // Says which edges of a map are joined.
@@ -66,8 +67,14 @@ internal fn Seams.locate(self, rows: Rows, cell: Hex) -> Hex? {
   proved require @fit(rows)
 
   claim never panics
-  claim if result is some(home) { rows.holds(home) }
+  claim if result is some(home) { rows.holds(home) and @is_same_place(rows, cell, home) }
+  claim every home: Hex {
+    if rows.holds(home) and @is_same_place(rows, cell, home) { result == home }
+  } by {
+    @folds_home(rows, cell, home)
+  }
 
+  proof @periods(rows).go_around(0, 0)
   if rows.has(cell) { cell } else { @fold(rows, cell) }
 }
 
@@ -87,6 +94,9 @@ fn Straight.fold(self, rows: Rows, cell: Hex) -> Hex? {
   proved require @fits(rows)
 
   claim never panics
+  claim if result is some(home) {
+    rows.holds(home) and @periods(rows).make_up(cell.q - home.q, cell.r - home.r)
+  }
 
   var q = i128(cell.q), index = i128(cell.r) - rows.top
   if @shift is some(shift) {
@@ -98,6 +108,11 @@ fn Straight.fold(self, rows: Rows, cell: Hex) -> Hex? {
   span = rows.spans[Int(index)]
   along = if @width is some(width) { (q - span.start).floor_mod(width) } else { q - span.start }
   if not (0 <= along < span.length) { return none }
+  proof @periods(rows).go_around(
+    if @width is some(width) { (q - span.start).floor_div(width) } else { 0 },
+    (cell.r - rows.top).floor_div(rows.spans.size),
+  )
+
   Hex(span.start + Int(along), rows.top + Int(index))
 }
 
@@ -126,6 +141,26 @@ fn Straight.most_upright(self, offset: Hex) -> Hex {
   if half_cells.abs() <= width { return offset }
   laps = half_cells.sign() * ((half_cells.abs() + width - 1) / (2 * width))
   Hex(offset.q - laps * width, offset.r)
+}
+
+// Whether two cells of the plane are the same cell of the repeating pattern.
+internal spec fn Seams.is_same_place(self, rows: Rows, a: Hex, b: Hex) -> Bool {
+  @periods(rows).make_up(a.q - b.q, a.r - b.r)
+}
+
+internal spec fn Seams.periods(self, rows: Rows) -> Periods {
+  match self {
+    :open => Periods { across: Hex(0, 0), down: Hex(0, 0) }
+    :straight(straight) => straight.periods(rows)
+    :hexagonal(honeycomb) => honeycomb.periods()
+  }
+}
+
+spec fn Straight.periods(self, rows: Rows) -> Periods {
+  Periods {
+    across: Hex(@width else 0, 0),
+    down: if @shift is some(shift) { Hex(shift, rows.spans.size) } else { Hex(0, 0) },
+  }
 }
 
 // Whether the joined edges meet cell for cell.
@@ -167,4 +202,56 @@ proof fn Straight.leads_back(self, rows: Rows, from: Hex, step: Hex, to: Hex) {
 
   claim @fold(rows, to.minus(step)) == from
   claim if rows.holds(to.minus(step)) { to.minus(step) == from }
+}
+
+proof fn Seams.folds_home(self, rows: Rows, cell: Hex, home: Hex) {
+  require @fit(rows), rows.holds(home), @is_same_place(rows, cell, home)
+
+  claim if rows.holds(cell) { cell == home } else { @fold(rows, cell) == home }
+
+  match self {
+    :open => {}
+    :straight(straight) => {
+      prove every laps: Laps {
+        if straight.periods(rows).come_to(laps, cell.q - home.q, cell.r - home.r) {
+          straight.fold(rows, cell) == home
+        }
+      } by {
+        straight.folds_home(rows, cell, home, laps)
+      }
+
+      prove if rows.holds(cell) { straight.fold(rows, cell) == cell } by {
+        straight.folds_home(rows, cell, cell, Laps { across: 0, down: 0 })
+      }
+    }
+    :hexagonal(honeycomb) => {
+      folded = honeycomb.fold(cell)
+      honeycomb.periods()
+        .subtract(cell.q - home.q, cell.r - home.r, cell.q - folded.q, cell.r - folded.r)
+      honeycomb.copies_are_apart(folded.q - home.q, folded.r - home.r)
+      honeycomb.copies_are_apart(cell.q - home.q, cell.r - home.r)
+    }
+  }
+}
+
+proof fn Straight.folds_home(self, rows: Rows, cell: Hex, home: Hex, laps: Laps) {
+  require @fits(rows), rows.holds(home)
+  require @periods(rows).come_to(laps, cell.q - home.q, cell.r - home.r)
+
+  claim @fold(rows, cell) == home
+
+  if @shift is not none {
+    division_is_unique(cell.r - rows.top, rows.spans.size, laps.down, home.r - rows.top)
+  }
+
+  if @width is some(width) {
+    along = home.q - rows.spans[home.r - rows.top].start
+    division_is_unique(laps.across * width + along, width, laps.across, along)
+  }
+}
+
+proof fn division_is_unique(total: Int, divisor: Int, quotient: Int, left: Int) {
+  require 0 <= left < divisor, total == quotient * divisor + left
+
+  claim total.floor_div(divisor) == quotient and total.floor_mod(divisor) == left
 }

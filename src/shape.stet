@@ -87,6 +87,9 @@ pub fn Shape.locate(self, cell: Hex) -> Hex? {
   claim never panics
   claim if result is some(home) { @rows.holds(@swapped(home)) }
   claim if @rows.holds(@swapped(cell)) { result == cell } else { @is_wrapped() or result is none }
+  claim every home: Hex {
+    (result == home) == (@owns(home) and @is_same_place(cell, home))
+  }
 
   @swapped(try @seams.locate(@rows, @swapped(cell)))
 }
@@ -153,6 +156,14 @@ pub fn Shape.neighbors(self, cell: Hex) -> List<Hex> {
 // Converts between the caller's coordinates and those of the rows, in either direction.
 fn Shape.swapped(self, cell: Hex) -> Hex {
   if @is_by_columns { cell.mirrored(:s) } else { cell }
+}
+
+// Whether a cell is inside the outline itself, and not beyond a joined edge.
+pub spec fn Shape.owns(self, cell: Hex) -> Bool { @rows.holds(@swapped(cell)) }
+
+// Whether two cells are equal, or are a whole number of laps apart across the joined edges.
+pub spec fn Shape.is_same_place(self, a: Hex, b: Hex) -> Bool {
+  @seams.is_same_place(@rows, @swapped(a), @swapped(b))
 }
 
 // Whether `other` is a different cell of the map that's one step away in one of the directions.

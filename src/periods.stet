@@ -1,0 +1,44 @@
+// Says which cells of the plane are the same cell of a wrapped map. Only claims use this.
+
+import ./hex { Hex }
+
+// The two offsets by which a map repeats. One is (0, 0) if those edges aren't joined.
+internal spec data Periods { across: Hex, down: Hex }
+
+internal spec data Laps { across: Int, down: Int }
+
+// Whether an offset is a whole number of each period, so that it leads back to the same cell.
+internal spec fn Periods.make_up(self, q: Int, r: Int) -> Bool {
+  opaque
+
+  any laps: Laps { @come_to(laps, q, r) }
+}
+
+internal spec fn Periods.come_to(self, laps: Laps, q: Int, r: Int) -> Bool {
+  q == laps.across * @across.q + laps.down * @down.q
+    and r == laps.across * @across.r + laps.down * @down.r
+}
+
+internal proof fn Periods.go_around(self, across: Int, down: Int) {
+  claim @make_up(across * @across.q + down * @down.q, across * @across.r + down * @down.r)
+
+  prove @come_to(
+    Laps { across, down },
+    across * @across.q + down * @down.q,
+    across * @across.r + down * @down.r,
+  )
+}
+
+internal proof fn Periods.subtract(self, q: Int, r: Int, less_q: Int, less_r: Int) {
+  require @make_up(q, r), @make_up(less_q, less_r)
+
+  claim @make_up(q - less_q, r - less_r)
+
+  prove every a: Laps {
+    every b: Laps {
+      if @come_to(a, q, r) and @come_to(b, less_q, less_r) { @make_up(q - less_q, r - less_r) }
+    }
+  } by {
+    @go_around(a.across - b.across, a.down - b.down)
+  }
+}

@@ -55,6 +55,13 @@ spec fn are_packed(spans: [Span], size: Int) -> Bool {
 
 // Builds `count` rows, from the one whose r is `top`. `row_at` is given each row's r.
 internal fn Rows.new(top: Int, count: Int, row_at: fn(Int) -> Row) -> Rows fails ShapeError {
+  claim if succeeds { result.top == top and result.spans.size == count }
+  claim if succeeds {
+    every index, span in result.spans {
+      span.start == row_at(top + index).start and span.length == row_at(top + index).length
+    }
+  }
+
   check_extent(top, count)
 
   var spans = List<Span>(), size: Count = 0

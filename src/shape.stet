@@ -2,7 +2,7 @@
 
 part nearby
 
-import ./hex { Bearing, Direction, Hex }
+import ./hex { Bearing, Direction, Hex, reach }
 import ./rows { Row, Rows, ShapeError, checked_count }
 import ./seams { Seams, Wrap, WrapError }
 import ./stagger { Stagger }
@@ -27,6 +27,13 @@ pub type Pointing = up | down
 // Has the cells whose staggered column is in `0..width` and whose staggered row is in `0..height`.
 pub fn Shape.rectangle(width: Int, height: Int, stagger: Stagger = :odd_rows) -> Shape
     fails ShapeError {
+  claim if succeeds {
+    not result.is_wrapped() and every cell: Hex {
+      result.owns(cell)
+        == (0 <= stagger.from_hex(cell).column < width and 0 <= stagger.from_hex(cell).row < height)
+    }
+  }
+
   is_by_columns = stagger.is_by_columns()
   length = checked_count(if is_by_columns { height } else { width })
   lines = checked_count(if is_by_columns { width } else { height })
@@ -36,6 +43,15 @@ pub fn Shape.rectangle(width: Int, height: Int, stagger: Stagger = :odd_rows) ->
 
 // Has `side` cells along each edge. Its top corner, or its top left one, is (0, 0).
 pub fn Shape.triangle(side: Int, pointing: Pointing = :down) -> Shape fails ShapeError {
+  claim if succeeds {
+    not result.is_wrapped() and every cell: Hex {
+      result.owns(cell) == match pointing {
+        :up => cell.q <= 0 and cell.q + cell.r >= 0 and cell.r < side
+        :down => cell.q >= 0 and cell.r >= 0 and cell.q + cell.r < side
+      }
+    }
+  }
+
   Shape {
     rows: Rows(0, side, r => match pointing {
       :up => Row { start: -r, length: r + 1 }
@@ -46,6 +62,11 @@ pub fn Shape.triangle(side: Int, pointing: Pointing = :down) -> Shape fails Shap
 
 // Has the cells that are at most `radius` steps from (0, 0).
 pub fn Shape.hexagon(radius: Int) -> Shape fails ShapeError {
+  claim if succeeds {
+    not result.is_wrapped()
+      and every cell: Hex { result.owns(cell) == (reach(cell.q, cell.r) <= radius) }
+  }
+
   width = 2 * checked_count(radius) + 1
   Shape {
     rows: Rows(-radius, width, r => Row { start: -radius - min(r, 0), length: width - r.abs() }),
@@ -54,6 +75,14 @@ pub fn Shape.hexagon(radius: Int) -> Shape fails ShapeError {
 
 // Has the given rows, whose r goes up from `top`. A row may be empty.
 pub fn Shape.of_rows(rows: [Row], top: Int = 0) -> Shape fails ShapeError {
+  claim if succeeds {
+    not result.is_wrapped() and every cell: Hex {
+      index = cell.r - top
+      result.owns(cell)
+        == (0 <= index < rows.size and 0 <= cell.q - rows[index].start < rows[index].length)
+    }
+  }
+
   Shape { rows: Rows(top, rows.size, r => rows[r - top]) }
 }
 
@@ -113,7 +142,12 @@ pub fn Shape.cell_at(self, slot: Int) -> Hex? {
 }
 
 // Returns all the cells, in the order of their slots.
-pub fn Shape.cells(self) -> List<Hex> { @map((cell, _) => cell) }
+pub fn Shape.cells(self) -> List<Hex> {
+  claim result.size == @size()
+    and every slot, cell in result { @owns(cell) and @slot_of(cell) == slot }
+
+  @map((cell, _) => cell)
+}
 
 // Returns what `convert` makes of each cell and its slot, in the order of the slots.
 internal fn Shape.map<T: Owned, E>(self, convert: fn(Hex, Size) -> T fails E) -> List<T> fails E {

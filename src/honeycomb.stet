@@ -10,6 +10,7 @@ internal data Honeycomb { center: Hex, radius: Count }
 
 // Returns none unless the rows are a hexagon, which may be centered anywhere.
 internal fn Honeycomb.of(rows: Rows) -> Honeycomb? {
+  claim (result is not none) == is_hexagon(rows)
   claim if result is some(honeycomb) { honeycomb.fits(rows) }
 
   if rows.spans.size % 2 == 0 { return none }
@@ -100,6 +101,15 @@ spec fn Honeycomb.is_period(self, q: Int, r: Int) -> Bool {
     or (q == -@radius and r == -@radius - 1)
     or (q == -@radius - 1 and r == long)
     or (q == @radius + 1 and r == -long)
+}
+
+// Whether the rows grow by a cell at a time to the middle one, and then shrink again.
+internal spec fn is_hexagon(rows: Rows) -> Bool {
+  radius = rows.spans.size / 2
+  rows.spans.size % 2 == 1 and every index, span in rows.spans {
+    span.start == rows.spans[0].start - min(index, radius)
+      and span.length == radius + 1 + min(index, 2 * radius - index)
+  }
 }
 
 internal spec fn Honeycomb.fits(self, rows: Rows) -> Bool {

@@ -2,7 +2,7 @@
 // without turning, and a cell in any other tile stands for the same cell in this one.
 
 import ./hex { Hex }
-import ./honeycomb { Honeycomb }
+import ./honeycomb { Honeycomb, is_hexagon }
 import ./periods { Laps, Periods }
 import ./rows { Coordinate, Rows }
 
@@ -28,7 +28,8 @@ internal type Seams = open | straight(Straight) | hexagonal(Honeycomb)
 internal data Straight { width: Coordinate?, shift: Coordinate? }
 
 internal fn Seams.new(rows: Rows, wrap: Wrap) -> Seams fails WrapError {
-  claim if succeeds { result.fit(rows) }
+  claim succeeds == can_join(rows, wrap)
+  claim if succeeds { result.fit(rows) and result.join(rows, wrap) }
 
   if rows.size == 0 { fail :no_cells }
   if wrap is :all_edges and Honeycomb.of(rows) is some(honeycomb) { return :hexagonal(honeycomb) }
@@ -56,9 +57,8 @@ fn vertical_shift(rows: Rows) -> Coordinate fails WrapError {
 
   // A parallelogram repeats along its slant. A single row has no slant, and is a rectangle whose
   // height is odd.
-  is_parallelogram =
-    rows.spans.all(span => span.start == first.start and span.length == first.length)
-  if height > 1 and is_parallelogram { return 0 }
+  are_alike = rows.spans.all(span => span.start == first.start and span.length == first.length)
+  if height > 1 and are_alike { return 0 }
   fail :misaligned_edges
 }
 
@@ -160,6 +160,48 @@ spec fn Straight.periods(self, rows: Rows) -> Periods {
   Periods {
     across: Hex(@width else 0, 0),
     down: if @shift is some(shift) { Hex(shift, rows.spans.size) } else { Hex(0, 0) },
+  }
+}
+
+// Whether the rows may be wrapped. This is the table in README.md.
+internal spec fn can_join(rows: Rows, wrap: Wrap) -> Bool {
+  joins_ends = fits_below(rows) or is_parallelogram(rows)
+  rows.size > 0 and match wrap {
+    :left_right => have_one_length(rows)
+    :top_bottom => joins_ends
+    :all_edges => is_hexagon(rows) or (have_one_length(rows) and joins_ends)
+  }
+}
+
+spec fn have_one_length(rows: Rows) -> Bool {
+  every span in rows.spans { span.length == rows.spans[0].length }
+}
+
+// Whether the top row, moved straight down, lies along the bottom one and half a cell to its side.
+spec fn fits_below(rows: Rows) -> Bool {
+  top = rows.spans.first() else return false
+  bottom = rows.spans[rows.spans.size - 1]
+  half_cells = 2 * top.start - (2 * bottom.start + rows.spans.size - 1)
+  top.length == bottom.length > 0 and half_cells.abs() == 1
+}
+
+spec fn is_parallelogram(rows: Rows) -> Bool {
+  rows.spans.size > 1
+    and have_one_length(rows)
+    and every span in rows.spans { span.start == rows.spans[0].start }
+}
+
+// Whether these seams join the edges that were asked for, and no others.
+internal spec fn Seams.join(self, rows: Rows, wrap: Wrap) -> Bool {
+  match self {
+    :open => false
+    :hexagonal(_) => wrap is :all_edges
+    :straight(Straight { width, shift }) => not (wrap is :all_edges and is_hexagon(rows))
+      and (width is none) == (wrap is :top_bottom)
+      and (shift is none) == (wrap is :left_right)
+      and if shift is some(q) {
+        2 * q == if fits_below(rows) { -rows.spans.size } else { 0 }
+      }
   }
 }
 

@@ -1,10 +1,10 @@
 // The outline of a map: which cells it has, and which slot each of them is stored in.
 
-part nearby
+part nearby, wrapping
 
 import ./hex { Bearing, Direction, Hex, reach }
 import ./rows { Row, Rows, ShapeError, checked_count }
-import ./seams { Seams, Wrap, WrapError }
+import ./seams { Seams, Wrap, WrapError, can_join }
 import ./stagger { Stagger }
 
 // A rectangle of staggered columns is one of staggered rows with q and r swapped, so it's kept that
@@ -89,18 +89,25 @@ pub fn Shape.of_rows(rows: [Row], top: Int = 0) -> Shape fails ShapeError {
 // Returns this shape with the given edges joined, in place of any that were. Every lookup in it
 // then accepts a cell beyond those edges, as another name for the cell that it wraps to.
 pub fn Shape.wrapped(self, wrap: Wrap) -> Shape fails WrapError {
+  claim succeeds == @can_wrap(wrap)
   claim if succeeds { result.rows == @rows }
+  claim if succeeds {
+    result.is_by_columns == @is_by_columns and result.seams.join(@rows, @wrap_of_rows(wrap))
+  }
+
   claim if succeeds and wrap is :all_edges {
     every cell: Hex { result.locate(cell) is not none }
   }
 
-  wrap_of_rows: Wrap = match wrap {
+  Shape { ..self, seams: Seams(@rows, @wrap_of_rows(wrap)) }
+}
+
+fn Shape.wrap_of_rows(self, wrap: Wrap) -> Wrap {
+  match wrap {
     :left_right if @is_by_columns => :top_bottom
     :top_bottom if @is_by_columns => :left_right
     else => wrap
   }
-
-  Shape { ..self, seams: Seams(@rows, wrap_of_rows) }
 }
 
 pub fn Shape.is_wrapped(self) -> Bool { @seams is not :open }
@@ -191,6 +198,8 @@ pub fn Shape.neighbors(self, cell: Hex) -> List<Hex> {
 fn Shape.swapped(self, cell: Hex) -> Hex {
   if @is_by_columns { cell.mirrored(:s) } else { cell }
 }
+
+pub spec fn Shape.can_wrap(self, wrap: Wrap) -> Bool { can_join(@rows, @wrap_of_rows(wrap)) }
 
 // Whether a cell is inside the outline itself, and not beyond a joined edge.
 pub spec fn Shape.owns(self, cell: Hex) -> Bool { @rows.holds(@swapped(cell)) }

@@ -1,0 +1,57 @@
+// What wraparound does to each kind of shape, in the terms that the shape was asked for in. These
+// don't restate how edges are joined, so they would catch a mistake in that rule itself.
+
+part of shape
+
+pub proof fn a_rectangle_wraps_unless_its_stagger_is_odd(
+  width: Int,
+  height: Int,
+  stagger: Stagger,
+  wrap: Wrap,
+) {
+  spec is_twisted = match stagger {
+    :odd_rows | :even_rows => wrap is not :left_right and height % 2 == 1
+    :odd_columns | :even_columns => wrap is not :top_bottom and width % 2 == 1
+  }
+
+  spec is_hexagon = width == 1 and height == 1 and wrap is :all_edges
+
+  claim if Shape.rectangle(width, height, stagger) returns shape {
+    shape.can_wrap(wrap) == (width > 0 and height > 0 and (not is_twisted or is_hexagon))
+  }
+}
+
+pub proof fn a_rectangle_wraps_by_its_columns_and_rows(
+  width: Int,
+  height: Int,
+  stagger: Stagger,
+  wrap: Wrap,
+  cell: Hex,
+  home: Hex,
+) {
+  spec column = stagger.from_hex(cell).column
+  spec row = stagger.from_hex(cell).row
+
+  require width > 0, height > 0
+  require stagger.from_hex(home).column
+    == if wrap is :top_bottom { column } else { column.floor_mod(width) }
+  require stagger.from_hex(home).row
+    == if wrap is :left_right { row } else { row.floor_mod(height) }
+
+  claim if Shape.rectangle(width, height, stagger) returns plain
+      and plain.wrapped(wrap) returns shape {
+    shape.locate(cell) == plain.locate(home)
+  }
+}
+
+pub proof fn a_hexagon_wraps_on_all_sides_or_none(radius: Int, wrap: Wrap) {
+  require radius > 0
+
+  claim if Shape.hexagon(radius) returns shape { shape.can_wrap(wrap) == (wrap is :all_edges) }
+}
+
+pub proof fn a_triangle_never_wraps(side: Int, pointing: Pointing, wrap: Wrap) {
+  require side > 1
+
+  claim if Shape.triangle(side, pointing) returns shape { not shape.can_wrap(wrap) }
+}

@@ -156,6 +156,21 @@ internal proof fn Honeycomb.copies_are_apart(self, q: Int, r: Int) {
   }
 }
 
+internal proof fn Honeycomb.inside_is_shortest(self, way: Hex, offset: Hex) {
+  require reach(way.q, way.r) <= @radius, @periods().make_up(offset.q - way.q, offset.r - way.r)
+
+  claim @periods().is_shortest(way, offset)
+
+  prove every other: Hex {
+    if @periods().make_up(offset.q - other.q, offset.r - other.r) {
+      reach(way.q, way.r) <= reach(other.q, other.r)
+    }
+  } by {
+    @periods().subtract(offset.q - way.q, offset.r - way.r, offset.q - other.q, offset.r - other.r)
+    @copies_are_apart(other.q - way.q, other.r - way.r)
+  }
+}
+
 // Rounding leaves at most half of each period, and those two halves add up to a short offset.
 proof fn remainder_is_near(n: Int, q: Int, r: Int, x: Int, y: Int) {
   spec area = (2 * n + 1) * (n + 1) + n * n

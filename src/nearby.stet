@@ -5,11 +5,21 @@ part of shape
 
 // Returns the shortest offset that leads from one cell to the other.
 pub fn Shape.offset_between(self, from: Hex, to: Hex) -> Hex fails OffMap {
+  claim never panics
+  claim succeeds == (@has(from) and @has(to))
+  claim if @locate(from) is some(start) and @locate(to) is some(end) {
+    succeeds and @is_shortest(start, result, end)
+  }
+
   start = @home_of(from)
-  @shortest(@home_of(to).minus(start))
+  @shortest(start, @home_of(to))
 }
 
 pub fn Shape.distance(self, from: Hex, to: Hex) -> Int fails OffMap {
+  claim never panics
+  claim succeeds == (@has(from) and @has(to))
+  claim if succeeds { result == @offset_between(from, to).length() }
+
   @offset_between(from, to).length()
 }
 
@@ -36,11 +46,13 @@ pub fn Shape.line(self, from: Hex, to: Hex) -> List<Hex> fails OffMap {
 
 // Lists some rings by walking around each of them. Its time depends on the radius alone.
 fn Shape.walk(self, center: Hex, nearest: Int, farthest: Int) -> List<Hex> {
+  proved require @owns(center)
+
   var cells = List<Hex>()
   for radius in nearest..=farthest {
     center.walk_ring(radius, (cell, _) => {
       // A walk on a wrapped map can reach a cell in several ways, and only one of them counts.
-      if @locate(cell) is some(home) and @shortest(home.minus(center)) == cell.minus(center) {
+      if @locate(cell) is some(home) and @shortest(center, home) == cell.minus(center) {
         cells.push(home)
       }
     })
@@ -52,9 +64,11 @@ fn Shape.walk(self, center: Hex, nearest: Int, farthest: Int) -> List<Hex> {
 // Gives the same list as `walk`, by measuring every cell. Its time depends on the map alone, so
 // it's used when the rings are mostly off the map.
 fn Shape.scan(self, center: Hex, nearest: Int, farthest: Int) -> List<Hex> {
+  proved require @owns(center)
+
   var found = List<(Bearing, Hex)>()
   @each((cell, _) => {
-    offset = @shortest(cell.minus(center))
+    offset = @shortest(center, cell)
     if nearest <= offset.length() <= farthest { found.push((offset.bearing(), cell)) }
   })
 
@@ -66,5 +80,60 @@ internal fn Shape.home_of(self, cell: Hex) -> Hex fails OffMap {
   @locate(cell) else fail OffMap { cell }
 }
 
-// Shortens the offset between two of the map's own cells, by crossing any joined edges that help.
-fn Shape.shortest(self, offset: Hex) -> Hex { @swapped(@seams.shortest(@rows, @swapped(offset))) }
+// Returns the offset between two of the map's own cells, crossing any joined edges that shorten it.
+fn Shape.shortest(self, from: Hex, to: Hex) -> Hex {
+  proved require @owns(from), @owns(to)
+
+  claim never panics
+  claim @is_shortest(from, result, to)
+
+  offset = @swapped(@seams.shortest(@rows, @swapped(to.minus(from))))
+  prove every end: Hex { @is_same_place(end, to) == @is_same_place(to, end) } by {
+    @seams.periods(@rows)
+      .reverse(@swapped(end).q - @swapped(to).q, @swapped(end).r - @swapped(to).r)
+  }
+
+  prove @is_same_place(to, from.plus(offset))
+  prove every end: Hex {
+    if @is_same_place(to, end) { reach(offset.q, offset.r) <= steps_between(from, end) }
+  } by {
+    way = @swapped(end)
+    start = @swapped(from)
+    @seams.periods(@rows)
+      .is_no_shorter(way.q - start.q, way.r - start.r, @swapped(offset), @swapped(to.minus(from)))
+  }
+
+  offset
+}
+
+// Whether an offset leads from one of the map's own cells to another, and no shorter one does.
+pub spec fn Shape.is_shortest(self, from: Hex, offset: Hex, to: Hex) -> Bool {
+  reach(offset.q, offset.r) <= steps_between(from, to)
+    and @owns(from)
+    and @owns(to)
+    and @locate(from.plus(offset)) == to
+    and every end: Hex {
+      if @locate(end) == to { reach(offset.q, offset.r) <= steps_between(from, end) }
+    }
+}
+
+pub proof fn distance_is_the_same_both_ways(shape: Shape, a: Hex, b: Hex) {
+  require shape.owns(a), shape.owns(b)
+
+  claim shape.distance(a, b) == shape.distance(b, a)
+  claim (shape.distance(a, b) == 0) == (a == b)
+
+  shape.the_way_back_is_no_longer(a, b)
+  shape.the_way_back_is_no_longer(b, a)
+}
+
+proof fn Shape.the_way_back_is_no_longer(self, from: Hex, to: Hex) {
+  require @owns(from), @owns(to)
+
+  claim @distance(to, from) <= @distance(from, to)
+
+  offset = @offset_between(from, to)
+  lap = @swapped(from.plus(offset).minus(to))
+  @seams.periods(@rows).reverse(lap.q, lap.r)
+  prove @locate(to.minus(offset)) == from
+}

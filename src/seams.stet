@@ -1,10 +1,10 @@
 // Joins the opposite edges of a stack of rows. A wrapped map is one tile of a pattern that repeats
 // without turning, and a cell in any other tile stands for the same cell in this one.
 
-import ./hex { Hex }
+import ./hex { Hex, reach }
 import ./honeycomb { Honeycomb, is_hexagon }
 import ./periods { Laps, Periods }
-import ./rows { Coordinate, Rows }
+import ./rows { Coordinate, Rows, limit }
 
 // Says which edges of a map are joined.
 pub type Wrap = left_right | top_bottom | all_edges
@@ -119,6 +119,16 @@ fn Straight.fold(self, rows: Rows, cell: Hex) -> Hex? {
 // Returns the shortest offset that leads to the same place as one between two cells of the rows. A
 // tie goes to the way that crosses no seam, so the way back is always the same one in reverse.
 internal fn Seams.shortest(self, rows: Rows, offset: Hex) -> Hex {
+  proved require @fit(rows), is_within(rows, offset)
+
+  claim never panics
+  claim @periods(rows).is_shortest(result, offset) by {
+    if self is :hexagonal(honeycomb) { honeycomb.inside_is_shortest(result, offset) }
+  }
+
+  claim reach(result.q, result.r) <= reach(offset.q, offset.r)
+
+  proof @periods(rows).go_around(0, 0)
   match self {
     :open => offset
     :straight(straight) => straight.shortest(rows, offset)
@@ -127,20 +137,59 @@ internal fn Seams.shortest(self, rows: Rows, offset: Hex) -> Hex {
 }
 
 fn Straight.shortest(self, rows: Rows, offset: Hex) -> Hex {
+  proved require @fits(rows), is_within(rows, offset)
+
+  claim never panics
+  claim @periods(rows).is_shortest(result, offset)
+
   direct = @most_upright(offset)
+  proof @periods(rows).go_around(@widths_in(offset.q - direct.q), 0)
   shift = @shift else return direct
   laps = offset.r.sign()
   around = @most_upright(offset.minus(Hex(laps * shift, laps * rows.spans.size)))
+  proof @periods(rows).go_around(@widths_in(offset.q - laps * shift - around.q), laps)
+  prove every way: Laps {
+    q = offset.q - way.across * (@width else 0)
+    reach(q - way.down * shift, offset.r - way.down * rows.spans.size)
+      >= min(reach(direct.q, direct.r), reach(around.q, around.r))
+  } by {
+    one_lap_is_enough(
+      offset.q - way.across * (@width else 0),
+      offset.r,
+      shift,
+      rows.spans.size,
+      way.down,
+    )
+  }
+
   if around.length() < direct.length() { around } else { direct }
 }
 
 // Takes whole widths off an offset, until it points as nearly straight up or down as it can.
 fn Straight.most_upright(self, offset: Hex) -> Hex {
+  proved require (@width else 1) > 0, offset.q.abs() <= 4 * limit, offset.r.abs() <= 2 * limit
+
+  claim never panics
+  claim result.r == offset.r
+    and offset.q - result.q == @widths_in(offset.q - result.q) * (@width else 0)
+  claim every way: Laps {
+    reach(result.q, result.r) <= reach(offset.q - way.across * (@width else 0), offset.r)
+  }
+
   width = @width else return offset
   half_cells = 2 * offset.q + offset.r
   if half_cells.abs() <= width { return offset }
   laps = half_cells.sign() * ((half_cells.abs() + width - 1) / (2 * width))
   Hex(offset.q - laps * width, offset.r)
+}
+
+spec fn Straight.widths_in(self, q: Int) -> Int {
+  if @width is some(width) and width > 0 { q / width } else { 0 }
+}
+
+// Whether an offset is short enough to be between two cells of the rows.
+internal spec fn is_within(rows: Rows, offset: Hex) -> Bool {
+  offset.r.abs() < rows.spans.size and offset.q.abs() <= 3 * limit
 }
 
 // Whether two cells of the plane are the same cell of the repeating pattern.
@@ -220,6 +269,7 @@ spec fn Straight.fits(self, rows: Rows) -> Bool {
   })
     and if @shift is some(shift) {
       rows.spans.size > 0
+        and (shift == 0 or 2 * shift == -rows.spans.size)
         and rows.spans[0].length == rows.spans[rows.spans.size - 1].length
         and -1 <= rows.spans[0].start + shift - rows.spans[rows.spans.size - 1].start <= 0
     }
@@ -296,4 +346,14 @@ proof fn division_is_unique(total: Int, divisor: Int, quotient: Int, left: Int) 
   require 0 <= left < divisor, total == quotient * divisor + left
 
   claim total.floor_div(divisor) == quotient and total.floor_mod(divisor) == left
+}
+
+// Going over the top or the bottom more than once, or the wrong way, never shortens an offset.
+proof fn one_lap_is_enough(q: Int, r: Int, shift: Int, height: Int, laps: Int) {
+  spec once = if r > 0 { 1 } else if r < 0 { -1 } else { 0 }
+
+  require r.abs() < height, shift == 0 or 2 * shift == -height
+
+  claim reach(q - laps * shift, r - laps * height)
+    >= min(reach(q, r), reach(q - once * shift, r - once * height))
 }

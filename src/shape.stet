@@ -2,9 +2,9 @@
 
 part nearby, wrapping
 
-import ./hex { Bearing, Direction, Hex, reach }
+import ./hex { Bearing, Direction, Hex, reach, steps_between }
 import ./rows { Row, Rows, ShapeError, checked_count }
-import ./seams { Seams, Wrap, WrapError, can_join }
+import ./seams { Seams, Wrap, WrapError, can_join, is_within }
 import ./stagger { Stagger }
 
 // A rectangle of staggered columns is one of staggered rows with q and r swapped, so it's kept that

@@ -25,6 +25,13 @@ pub fn Shape.distance(self, from: Hex, to: Hex) -> Int fails OffMap {
 
 // Returns the map's cells whose distance is exactly `radius`, clockwise from the east.
 pub fn Shape.ring(self, center: Hex, radius: Int) -> List<Hex> fails OffMap {
+  claim succeeds == @has(center)
+  claim if succeeds {
+    every cell: Hex {
+      lists_once_if(result, cell, @owns(cell) and @distance(center, cell) == radius)
+    }
+  }
+
   home = @home_of(center)
   if radius < 0 { return [] }
   if radius <= @size() { @walk(home, radius, radius) } else { @scan(home, radius, radius) }
@@ -32,6 +39,13 @@ pub fn Shape.ring(self, center: Hex, radius: Int) -> List<Hex> fails OffMap {
 
 // Returns the map's cells whose distance is at most `radius`: the center, and then each ring.
 pub fn Shape.spiral(self, center: Hex, radius: Int) -> List<Hex> fails OffMap {
+  claim succeeds == @has(center)
+  claim if succeeds {
+    every cell: Hex {
+      lists_once_if(result, cell, @owns(cell) and @distance(center, cell) <= radius)
+    }
+  }
+
   home = @home_of(center)
   if radius <= (2 * @size()).isqrt() { @walk(home, 0, radius) } else { @scan(home, 0, radius) }
 }
@@ -46,11 +60,28 @@ pub fn Shape.line(self, from: Hex, to: Hex) -> List<Hex> fails OffMap {
 
 // Lists some rings by walking around each of them. Its time depends on the radius alone.
 fn Shape.walk(self, center: Hex, nearest: Int, farthest: Int) -> List<Hex> {
-  proved require @owns(center)
+  proved require @owns(center), nearest >= 0
+
+  claim every cell: Hex {
+    lists_once_if(result, cell, @is_in_rings(center, cell, nearest, farthest))
+  }
 
   var cells = List<Hex>()
   for radius in nearest..=farthest {
-    center.walk_ring(radius, (cell, _) => {
+    invariant every other: Hex {
+      lists_once_if(cells, other, @is_in_rings(center, other, nearest, radius - 1))
+    }
+
+    center.walk_ring(radius, (cell, place) => {
+      invariant every other: Hex {
+        lists_once_if(
+          cells,
+          other,
+          @owns(other)
+            and center.is_walked(center.plus(@shortest(center, other)), nearest, radius, place),
+        )
+      }
+
       // A walk on a wrapped map can reach a cell in several ways, and only one of them counts.
       if @locate(cell) is some(home) and @shortest(center, home) == cell.minus(center) {
         cells.push(home)
@@ -66,11 +97,22 @@ fn Shape.walk(self, center: Hex, nearest: Int, farthest: Int) -> List<Hex> {
 fn Shape.scan(self, center: Hex, nearest: Int, farthest: Int) -> List<Hex> {
   proved require @owns(center)
 
+  claim every cell: Hex {
+    lists_once_if(result, cell, @is_in_rings(center, cell, nearest, farthest))
+  }
+
   var found = List<(Bearing, Hex)>()
-  @each((cell, _) => {
-    offset = @shortest(center, cell)
-    if nearest <= offset.length() <= farthest { found.push((offset.bearing(), cell)) }
-  })
+  for index, span in @rows.spans {
+    invariant @has_scanned(found, center, nearest, farthest, @rows.top + index, Int.min_value())
+
+    for q in span.start..span.start + span.length {
+      invariant @has_scanned(found, center, nearest, farthest, @rows.top + index, q)
+
+      cell = @swapped(Hex(q, @rows.top + index))
+      offset = @shortest(center, cell)
+      if nearest <= offset.length() <= farthest { found.push((offset.bearing(), cell)) }
+    }
+  }
 
   found.sort_by(((bearing, _)) => (bearing.length, Int(bearing.corner), bearing.past_corner))
   found.map(((_, cell)) => cell)
@@ -104,6 +146,27 @@ fn Shape.shortest(self, from: Hex, to: Hex) -> Hex {
   }
 
   offset
+}
+
+spec fn Shape.is_in_rings(self, center: Hex, cell: Hex, nearest: Int, farthest: Int) -> Bool {
+  @owns(center) and @owns(cell) and nearest <= @shortest(center, cell).length() <= farthest
+}
+
+// Whether a scan has found the rings' cells that are stored before the one at this r and q.
+spec fn Shape.has_scanned(
+  self,
+  found: [(Bearing, Hex)],
+  center: Hex,
+  nearest: Int,
+  farthest: Int,
+  r: Int,
+  q: Int,
+) -> Bool {
+  every cell: Hex {
+    is_passed = (@swapped(cell).r, @swapped(cell).q) < (r, q)
+    belongs = is_passed and @is_in_rings(center, cell, nearest, farthest)
+    lists_once_if(found.map(((_, listed)) => listed), cell, belongs)
+  }
 }
 
 // Whether an offset leads from one of the map's own cells to another, and no shorter one does.

@@ -53,9 +53,49 @@ pub fn Shape.spiral(self, center: Hex, radius: Int) -> List<Hex> fails OffMap {
 // Returns the map's cells on the straight line between two of them, including both. Where the line
 // runs exactly between a cell of the map and one that's off it, it takes the one on the map.
 pub fn Shape.line(self, from: Hex, to: Hex) -> List<Hex> fails OffMap {
+  claim succeeds == (@has(from) and @has(to))
+  claim if succeeds {
+    result.first() == @locate(from) and result.last() == @locate(to)
+  }
+
+  claim if succeeds and @locate(from) is some(start) {
+    end = start.plus(@offset_between(from, to))
+    @skips_nothing(result, start, end) and any path: List<Hex> {
+      is_line(path, start, end) and result == path.filter_map(cell => @locate(cell))
+    }
+  }
+
   start = @home_of(from)
   end = start.plus(@offset_between(start, to))
-  start.line_preferring(end, cell => @has(cell)).filter_map(cell => @locate(cell))
+  path = start.line_preferring(end, cell => @has(cell))
+  cells = @locate_all(path)
+  prove path[0] == start and path[path.size - 1] == end and @locate(end) == @locate(to)
+  prove @skips_nothing(cells, start, end) by {
+    prove every step in 0..=steps_between(start, end) {
+      every cell: Hex {
+        if passes(start, end, step, cell) and @has(cell) {
+          passes(start, end, step, path[step])
+            and @locate(path[step]) is some(home)
+            and cells.has(home)
+        }
+      }
+    }
+  }
+
+  cells
+}
+
+// Returns the map's own names for the cells of a path, leaving out those that are off the map.
+fn Shape.locate_all(self, path: [Hex]) -> List<Hex> {
+  claim result == path.filter_map(cell => @locate(cell))
+  claim every cell in path {
+    if @locate(cell) is some(home) { result.has(home) }
+  }
+
+  claim if path.first() is some(cell) and @has(cell) { result.first() == @locate(cell) }
+  claim if path.last() is some(cell) and @has(cell) { result.last() == @locate(cell) }
+
+  path.filter_map(cell => @locate(cell))
 }
 
 // Lists some rings by walking around each of them. Its time depends on the radius alone.
@@ -166,6 +206,19 @@ spec fn Shape.has_scanned(
     is_passed = (@swapped(cell).r, @swapped(cell).q) < (r, q)
     belongs = is_passed and @is_in_rings(center, cell, nearest, farthest)
     lists_once_if(found.map(((_, listed)) => listed), cell, belongs)
+  }
+}
+
+// Whether, at each step where the true line passes a cell of the map, such a cell is listed.
+pub spec fn Shape.skips_nothing(self, cells: [Hex], start: Hex, end: Hex) -> Bool {
+  every step in 0..=steps_between(start, end) {
+    every cell: Hex {
+      if passes(start, end, step, cell) and @has(cell) {
+        any taken: Hex {
+          passes(start, end, step, taken) and @locate(taken) is some(home) and cells.has(home)
+        }
+      }
+    }
   }
 }
 

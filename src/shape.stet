@@ -2,7 +2,7 @@
 
 part nearby, wrapping
 
-import ./hex { Bearing, Direction, Hex, lists_once_if, reach, steps_between }
+import ./hex { Bearing, Direction, Hex, is_line, lists_once_if, passes, reach, steps_between }
 import ./rows { Row, Rows, ShapeError, checked_count }
 import ./seams { Seams, Wrap, WrapError, can_join, is_within }
 import ./stagger { Stagger }

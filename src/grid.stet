@@ -96,6 +96,16 @@ pub fn Grid.stamp<T: Owned + Copy>(edit self, anchor: Offset, region: Region<T>)
     }
   }
 
+  // Of the cells that land on one slot, just the first is written, and just the others overlap.
+  claim every index, entry in region.cells.entry_list() {
+    result.overlapping.has(anchor.plus(entry.key))
+      == lands_again(@shape, anchor, region.cells.keys(), index)
+  }
+
+  claim every cell in result.outside + result.overlapping {
+    any offset, _ in region.cells { cell == anchor.plus(offset) }
+  }
+
   claim every cell in result.outside { not @shape.has(cell) }
   claim @shape.is_wrapped() or result.overlapping.is_empty()
   claim every slot in 0..@slots.size {
@@ -104,7 +114,22 @@ pub fn Grid.stamp<T: Owned + Copy>(edit self, anchor: Offset, region: Region<T>)
   }
 
   var unwritten = Unwritten {}, written = Set<Size>()
+  spec offsets = region.cells.keys()
+  spec var count = 0
   for offset, value in region.cells {
+    invariant 0 <= count <= offsets.size
+      and every index, its_offset in offsets { _rest.has(its_offset) == (index >= count) }
+    invariant every slot: Size {
+      written.has(slot)
+        == (@shape.is_wrapped()
+          and any index in 0..count { @shape.slot_of(anchor.plus(offsets[index])) == slot })
+    }
+
+    invariant every index, its_offset in offsets {
+      unwritten.overlapping.has(anchor.plus(its_offset))
+        == (index < count and lands_again(@shape, anchor, offsets, index))
+    }
+
     invariant @shape == old @shape and @slots.size == @shape.size()
     invariant every done, its_value in region.cells {
       landing = anchor.plus(done)
@@ -115,6 +140,8 @@ pub fn Grid.stamp<T: Owned + Copy>(edit self, anchor: Offset, region: Region<T>)
       }
     }
 
+    prove offsets[count] == offset
+    spec count += 1
     cell = anchor.plus(offset)
     match @shape.slot_of(cell) {
       none => unwritten.outside.push(cell)
@@ -127,4 +154,11 @@ pub fn Grid.stamp<T: Owned + Copy>(edit self, anchor: Offset, region: Region<T>)
   }
 
   unwritten
+}
+
+// Whether an offset lands on a cell of the map that an earlier one has landed on.
+pub spec fn lands_again(shape: Shape, anchor: Offset, offsets: [Offset], index: Int) -> Bool {
+  0 <= index < offsets.size
+    and shape.slot_of(anchor.plus(offsets[index])) is some(slot)
+    and any earlier in 0..index { shape.slot_of(anchor.plus(offsets[earlier])) == slot }
 }

@@ -19,6 +19,8 @@ WrongCount is Shown {
 }
 
 pub fn Grid.filled<T: Owned + Copy>(take shape: Shape, value: T) -> Grid<T> {
+  claim result.shape == shape and every held in result.slots { identical(held, value) }
+
   slots = List.filled(shape.size(), value)
   Grid { shape, slots }
 }
@@ -26,12 +28,17 @@ pub fn Grid.filled<T: Owned + Copy>(take shape: Shape, value: T) -> Grid<T> {
 // Calls `value_at` for each cell, in the order of the slots.
 pub fn Grid.filled_by<T: Owned, E>(take shape: Shape, value_at: fn(Hex) -> T fails E) -> Grid<T>
     fails E {
+  claim if succeeds { result.shape == shape }
+
   slots = shape.map((cell, _) => value_at(cell))
   Grid { shape, slots }
 }
 
 // Takes a value for each cell, in the order of the slots.
 pub fn Grid.of_values(take shape: Shape, take values: List<T>) -> Grid<T> fails WrongCount {
+  claim succeeds == (values.size == shape.size())
+  claim if succeeds { result.shape == shape and identical(result.slots, values) }
+
   if values.size != shape.size() { fail WrongCount { cells: shape.size(), values: values.size } }
   Grid { shape, slots: values }
 }
@@ -60,14 +67,30 @@ pub fn Grid.each<T: Owned, E>(self, visit: fn(Hex, T) fails E) fails E {
 
 // Returns a grid of the same shape, whose values are worked out from this one's.
 pub fn Grid.map<T: Owned, U: Owned, E>(self, convert: fn(Hex, T) -> U fails E) -> Grid<U> fails E {
+  claim if succeeds { result.shape == @shape }
+
   Grid { shape: @shape, slots: @shape.map((cell, slot) => convert(cell, @slots[slot])) }
 }
 
 // Copies the cells at these offsets from the anchor, leaving out any that are off the map. The
 // offsets are kept as they're given, so a region that lies across a joined edge stays in one piece.
 pub fn Grid.copy_region<T: Owned + Copy>(self, anchor: Offset, offsets: [Hex]) -> Region<T> {
+  claim every offset: Offset {
+    identical(
+      result.get(offset),
+      if offsets.has(offset) { @get(anchor.plus(offset)) } else { none },
+    )
+  }
+
   var region = Region<T>.new()
-  for offset in offsets {
+  for done, offset in offsets {
+    invariant every other: Offset {
+      identical(
+        region.get(other),
+        if offsets[..done].has(other) { @get(anchor.plus(other)) } else { none },
+      )
+    }
+
     if @get(anchor.plus(offset)) is some(value) { region.set(offset, value) }
   }
 
@@ -76,8 +99,41 @@ pub fn Grid.copy_region<T: Owned + Copy>(self, anchor: Offset, offsets: [Hex]) -
 
 // Copies each cell within `radius` of the center once, with the center as the anchor.
 pub fn Grid.copy_around<T: Owned + Copy>(self, center: Hex, radius: Int) -> Region<T> fails OffMap {
-  offsets = @shape.spiral(center, radius).map(cell => @shape.offset_between(center, cell))
-  @copy_region(@shape.home_of(center), offsets)
+  claim succeeds == @shape.has(center)
+  claim if succeeds {
+    every cell: Hex {
+      if @shape.owns(cell) and @shape.distance(center, cell) <= radius {
+        identical(result.get(@shape.offset_between(center, cell)), @get(cell))
+      }
+    }
+  }
+
+  claim if succeeds {
+    every offset, _ in result.cells {
+      offset.length() <= radius and any cell: Hex {
+        @shape.owns(cell) and offset == @shape.offset_between(center, cell)
+      }
+    }
+  }
+
+  cells = @shape.spiral(center, radius)
+  offsets = cells.map(cell => @shape.offset_between(center, cell))
+  anchor = @shape.home_of(center)
+  prove every cell: Hex {
+    cells.has(cell) == (@shape.owns(cell) and @shape.distance(center, cell) <= radius)
+  }
+
+  prove every index, cell in cells {
+    offsets[index] == @shape.offset_between(center, cell)
+      and Offset.of(offsets[index]) is not none
+      and offsets[index].length() <= radius
+      and @shape.slot_of(anchor.plus(offsets[index])) == @shape.slot_of(cell)
+  }
+
+  region = @copy_region(anchor, offsets)
+  prove every index, cell in cells { identical(region.get(offsets[index]), @get(cell)) }
+  prove every offset, _ in region.cells { offsets.has(offset) }
+  region
 }
 
 // The cells of a stamp that weren't written, as the places where they landed before any wrapping.

@@ -84,6 +84,16 @@ pub fn Region.mirrored<T: Owned + Copy>(self, kept: Axis) -> Region<T> {
 
 pub proof fn six_turns_restore_a_region(region: Region<Int>) {
   claim region.rotated().rotated().rotated().rotated().rotated().rotated() == region
+
+  // Taking half a circle at a time keeps the search short.
+  three_turns_negate_each_offset(region)
+  three_turns_negate_each_offset(region.rotated().rotated().rotated())
+}
+
+proof fn three_turns_negate_each_offset(region: Region<Int>) {
+  claim every offset: Offset {
+    region.rotated().rotated().rotated().get(Hex(-offset.q, -offset.r)) == region.get(offset)
+  }
 }
 
 pub proof fn mirroring_twice_restores_a_region(region: Region<Int>, kept: Axis) {

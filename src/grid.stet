@@ -83,14 +83,7 @@ pub fn Grid.copy_region<T: Owned + Copy>(self, anchor: Offset, offsets: [Hex]) -
   }
 
   var region = Region<T>.new()
-  for done, offset in offsets {
-    invariant every other: Offset {
-      identical(
-        region.get(other),
-        if offsets[..done].has(other) { @get(anchor.plus(other)) } else { none },
-      )
-    }
-
+  for offset in offsets {
     if @get(anchor.plus(offset)) is some(value) { region.set(offset, value) }
   }
 

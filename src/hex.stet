@@ -64,10 +64,6 @@ pub fn Hex.spiral(self, radius: Int) -> List<Hex> {
 
   var cells = List<Hex>()
   for distance in 0..=radius {
-    invariant every other: Hex {
-      lists_once_if(cells, other, steps_between(self, other) < distance)
-    }
-
     @walk_ring(distance, (cell, place) => {
       invariant every other: Hex {
         lists_once_if(cells, other, @is_walked(other, 0, distance, place))
@@ -123,11 +119,6 @@ internal fn Hex.line_preferring(self, end: Hex, is_wanted: fn(Hex) -> Bool) -> L
     invariant cells[done] == cell or (error == length and is_step(cell, sideways, cells[done]))
     invariant cells[0] == self and is_unbroken(cells)
     invariant every step, taken in cells { passes(self, end, step, taken) }
-    invariant every step, taken in cells {
-      every other: Hex {
-        if passes(self, end, step, other) and is_wanted(other) { is_wanted(taken) }
-      }
-    }
 
     cell = cell.step(corner)
     error += 2 * past_corner
@@ -138,11 +129,9 @@ internal fn Hex.line_preferring(self, end: Hex, is_wanted: fn(Hex) -> Bool) -> L
 
     proof only_a_tie_passes_two_cells(self, end, done + 1, cell, sideways, error)
     next = if error == length { break_tie(cell, cell.step(sideways), is_wanted) } else { cell }
-    prove steps_between(cells[done], next) == 1 by { cases corner }
     cells.push(next)
   }
 
-  proof only_the_ends_are_passed_there(self, end)
   cells
 }
 

@@ -41,7 +41,6 @@ internal fn Honeycomb.fold(self, cell: Hex) -> Hex {
   is_near = max(max(q.abs(), r.abs()), (q + r).abs()) <= @radius + 1
   near = if is_near { Hex(Int(q), Int(r)) } else { @brought_near(q, r) }
   inside = @shortest(near)
-  proof @periods().go_around(0, 0)
   proof @nearest_copies_repeat(inside.q - near.q, inside.r - near.r)
   proof @periods().subtract(q - near.q, r - near.r, inside.q - near.q, inside.r - near.r)
   @center.plus(inside)
@@ -147,13 +146,6 @@ internal proof fn Honeycomb.copies_are_apart(self, q: Int, r: Int) {
   require @periods().make_up(q, r)
 
   claim (q == 0 and r == 0) or reach(q, r) > 2 * @radius
-
-  prove every laps: Laps {
-    if @periods().come_to(laps, q, r) { (q == 0 and r == 0) or reach(q, r) > 2 * @radius }
-  } by {
-    mul_nonnegative(laps.across.abs(), @radius)
-    mul_nonnegative(laps.down.abs(), @radius)
-  }
 }
 
 internal proof fn Honeycomb.inside_is_shortest(self, way: Hex, offset: Hex) {
@@ -167,6 +159,8 @@ internal proof fn Honeycomb.inside_is_shortest(self, way: Hex, offset: Hex) {
     }
   } by {
     @periods().subtract(offset.q - way.q, offset.r - way.r, offset.q - other.q, offset.r - other.r)
+
+    // Any other way ends in another copy, which is wholly further off.
     @copies_are_apart(other.q - way.q, other.r - way.r)
   }
 }

@@ -69,7 +69,6 @@ pub fn Shape.line(self, from: Hex, to: Hex) -> List<Hex> fails OffMap {
   end = start.plus(@offset_between(start, to))
   path = start.line_preferring(end, cell => @has(cell))
   cells = @locate_all(path)
-  prove path[0] == start and path[path.size - 1] == end and @locate(end) == @locate(to)
   prove @skips_nothing(cells, start, end) by {
     prove every step in 0..=steps_between(start, end) {
       every cell: Hex {
@@ -108,10 +107,6 @@ fn Shape.walk(self, center: Hex, nearest: Int, farthest: Int) -> List<Hex> {
 
   var cells = List<Hex>()
   for radius in nearest..=farthest {
-    invariant every other: Hex {
-      lists_once_if(cells, other, @is_in_rings(center, other, nearest, radius - 1))
-    }
-
     center.walk_ring(radius, (cell, place) => {
       invariant every other: Hex {
         lists_once_if(
@@ -240,7 +235,7 @@ pub proof fn distance_is_the_same_both_ways(shape: Shape, a: Hex, b: Hex) {
   claim (shape.distance(a, b) == 0) == (a == b)
 
   shape.the_way_back_is_no_longer(a, b)
-  shape.the_way_back_is_no_longer(b, a)
+  shape.the_way_back_is_no_longer(b, a)  // So neither way is longer than the other.
 }
 
 proof fn Shape.the_way_back_is_no_longer(self, from: Hex, to: Hex) {

@@ -57,7 +57,6 @@ internal proof fn Periods.reverse(self, q: Int, r: Int) {
 
   @go_around(0, 0)
   if @make_up(q, r) { @subtract(0, 0, q, r) }
-  if @make_up(-q, -r) { @subtract(0, 0, -q, -r) }
 }
 
 // This applies `is_shortest` to an offset that may be too long for a Hex.
@@ -66,9 +65,4 @@ internal proof fn Periods.is_no_shorter(self, q: Int, r: Int, way: Hex, offset: 
   require reach(way.q, way.r) <= Int.max_value()
 
   claim reach(way.q, way.r) <= reach(q, r)
-
-  if reach(q, r) <= Int.max_value() {
-    other = Hex { q, r }
-    prove @make_up(offset.q - other.q, offset.r - other.r)
-  }
 }

@@ -74,7 +74,6 @@ internal fn Seams.locate(self, rows: Rows, cell: Hex) -> Hex? {
     @folds_home(rows, cell, home)
   }
 
-  proof @periods(rows).go_around(0, 0)
   if rows.has(cell) { cell } else { @fold(rows, cell) }
 }
 
@@ -128,7 +127,6 @@ internal fn Seams.shortest(self, rows: Rows, offset: Hex) -> Hex {
 
   claim reach(result.q, result.r) <= reach(offset.q, offset.r)
 
-  proof @periods(rows).go_around(0, 0)
   match self {
     :open => offset
     :straight(straight) => straight.shortest(rows, offset)

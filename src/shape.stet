@@ -30,7 +30,7 @@ pub fn Shape.rectangle(width: Int, height: Int, stagger: Stagger = :odd_rows) ->
   claim if succeeds {
     not result.is_wrapped() and every cell: Hex {
       result.owns(cell)
-        == (0 <= stagger.from_hex(cell).column < width and 0 <= stagger.from_hex(cell).row < height)
+        == (0 <= stagger.column_of(cell) < width and 0 <= stagger.row_of(cell) < height)
     }
   }
 

@@ -37,6 +37,28 @@ internal fn Stagger.slant(self, line: Int) -> Int {
   }
 }
 
+// These two are `from_hex`, for cells whose column or row may be too large for an Int.
+pub spec fn Stagger.column_of(self, cell: Hex) -> Int {
+  match self {
+    :odd_rows => cell.q + cell.r.floor_div(2)
+    :even_rows => cell.q + (cell.r + 1).floor_div(2)
+    :odd_columns | :even_columns => cell.q
+  }
+}
+
+pub spec fn Stagger.row_of(self, cell: Hex) -> Int {
+  match self {
+    :odd_rows | :even_rows => cell.r
+    :odd_columns => cell.r + cell.q.floor_div(2)
+    :even_columns => cell.r + (cell.q + 1).floor_div(2)
+  }
+}
+
+pub proof fn from_hex_gives_that_column_and_row(stagger: Stagger, cell: Hex) {
+  claim stagger.from_hex(cell).column == stagger.column_of(cell)
+  claim stagger.from_hex(cell).row == stagger.row_of(cell)
+}
+
 pub proof fn conversions_undo_each_other(stagger: Stagger, cell: Hex, staggered: Staggered) {
   claim stagger.to_hex(stagger.from_hex(cell)) == cell
   claim stagger.from_hex(stagger.to_hex(staggered)) == staggered

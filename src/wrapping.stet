@@ -29,14 +29,13 @@ pub proof fn a_rectangle_wraps_by_its_columns_and_rows(
   cell: Hex,
   home: Hex,
 ) {
-  spec column = stagger.from_hex(cell).column
-  spec row = stagger.from_hex(cell).row
+  spec column = stagger.column_of(cell)
+  spec row = stagger.row_of(cell)
 
   require width > 0, height > 0
-  require stagger.from_hex(home).column
+  require stagger.column_of(home)
     == if wrap is :top_bottom { column } else { column.floor_mod(width) }
-  require stagger.from_hex(home).row
-    == if wrap is :left_right { row } else { row.floor_mod(height) }
+  require stagger.row_of(home) == if wrap is :left_right { row } else { row.floor_mod(height) }
 
   claim if Shape.rectangle(width, height, stagger) returns plain
       and plain.wrapped(wrap) returns shape {

@@ -248,3 +248,15 @@ proof fn Shape.the_way_back_is_no_longer(self, from: Hex, to: Hex) {
   @seams.periods(@rows).reverse(lap.q, lap.r)
   prove @locate(to.minus(offset)) == from
 }
+
+// A map on which no cell had any neighbors would keep the rule that being one is mutual.
+pub proof fn the_neighbors_are_one_step_away(shape: Shape, a: Hex, b: Hex) {
+  require shape.owns(a)
+
+  claim shape.neighbors(a).has(b) == (shape.owns(b) and shape.distance(a, b) == 1)
+
+  if shape.owns(b) {
+    offset = shape.offset_between(a, b)
+    prove offset.length() != 1 or any direction in Direction.all { direction.offset() == offset }
+  }
+}

@@ -228,6 +228,15 @@ pub proof fn a_located_cell_owns_its_slot(shape: Shape, cell: Hex) {
   }
 }
 
+pub proof fn slots_go_in_reading_order(shape: Shape, a: Hex, b: Hex) {
+  require shape.owns(a), shape.owns(b)
+
+  claim shape.slot_of(a) is some(slot_a)
+    and shape.slot_of(b) is some(slot_b)
+    and (slot_a < slot_b)
+      == if shape.is_by_columns { (a.q, a.r) < (b.q, b.r) } else { (a.r, a.q) < (b.r, b.q) }
+}
+
 pub proof fn a_neighbor_leads_back(shape: Shape, cell: Hex, direction: Direction) {
   claim if shape.neighbor(cell, direction) is some(next) {
     shape.neighbor(next, direction.opposite()) == shape.locate(cell)

@@ -4,7 +4,8 @@
 - **Which shapes may wrap?** The spec says when to refuse, but not what to accept. Edges are joined
   straight across, straight down, along the slant of a parallelogram, or around a hexagon. Any other
   join is refused, even where a twisted one exists, as for a rectangle with an odd number of
-  staggered rows.
+  staggered rows. So is a slanted join of rows that start in line but differ in length, although
+  their top and bottom could meet.
 - **May a custom row have a hole?** Here it can't: a row is one unbroken run of cells, or is empty.
   A region can be any set of cells.
 - **What if a stamp is so large that it wraps onto itself?** The first cell to land is kept, and the
@@ -26,6 +27,7 @@
 - Slots go row by row, or column by column in a rectangle of staggered columns.
 - On a wrapped map, every call accepts a cell beyond a joined edge, and `has` is true of it.
 - A ring starts in the east and goes clockwise. A negative radius gives no cells.
+- Wrapping a shape again replaces its joins.
 - Distances and lines go as the crow flies. A line across a bay in custom rows leaves out the cells
   that are off the map, so it has fewer than `distance + 1`.
 - A line has the same cells in both directions. Where it runs exactly between two cells, it prefers
@@ -34,5 +36,5 @@
   `neighbor` may return either, since it answers for one direction.
 - A cell that's off the map has no neighbors, and is left out of a copied region.
 - A stamp reports its unwritten cells by where they landed, before any wrapping.
-- A region's offsets and anchors have to be less than 2^62 steps from (0, 0). Passing one that's
-  further is a panic, before anything changes.
+- A region's offsets and anchors have to be less than 2^62 steps from (0, 0). Storing an offset
+  that's further, or passing such an anchor, is a panic, before anything changes.

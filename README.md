@@ -49,7 +49,8 @@ A Hex's rings, spirals and lines ignore any map. A Shape's have only the map's c
 take the shortest way around if it wraps. They fail with `OffMap` if a center or an end is off the
 map. For such a center, use `center.spiral(2).filter_map(cell => shape.locate(cell))`.
 
-A lookup takes constant time. Beside its values, a grid keeps three numbers for each row.
+A lookup takes constant time. Beside its values, a grid keeps three numbers for each row. A line
+takes time and memory for each step between its ends, even where it's off the map.
 
 ## Wraparound
 `wrapped` fails unless the table allows it. A single cell counts as both a rectangle and a hexagon.
@@ -63,24 +64,57 @@ A lookup takes constant time. Beside its values, a grid keeps three numbers for 
 | Custom rows | If they're all the same length | If the top row fits straight below the bottom one, or they form a parallelogram of two or more rows | If both are allowed, or they form a hexagon |
 
 ## What's proved
+**Cells and slots**
+- Each shape has just the cells that were asked for.
 - Every cell of a shape has exactly one slot, every slot belongs to a cell, and a grid has one value
   for each slot. Setting a cell changes no other.
-- Being a neighbor is mutual, in every shape and across every joined edge. A step, and then the
-  opposite step, lead back to the same cell.
-- Edges are only joined if they meet cell for cell. With all of them joined, no cell of the plane is
-  off the map.
-- Finding a cell's slot, or its neighbor in a direction, never panics, whatever the coordinates.
-- Turning or mirroring a region moves each value with its cell, and keeps the distances between
-  cells. Six turns restore a region, and so do two mirrors.
-- Each cell of a stamp is written or reported. Those reported as outside really are, and cells that
-  the stamp didn't land on are left alone.
-- Converting to staggered rows and columns, and back, gives the same cell.
+- Converting to staggered rows and columns, and back, gives the same cell. Each stagger pushes just
+  the rows or columns that it names.
 
-The proofs about grids and regions are checked with Int as the value. Arithmetic on a Hex panics if
-it overflows, as an Int's does, and the proofs cover the calls that don't.
+**Wraparound**
+- A wrap is accepted just when the table above allows it. It joins the edges that were asked for and
+  no others, and they meet cell for cell. With all of them joined, no cell is off the map.
+- A lookup arrives at the one cell of the map that's a whole number of laps away, however far off it
+  is. In a rectangle, that's the remainder of its staggered column and row.
+
+**Neighbors, distances, rings and lines**, in every shape and across every joined edge
+- A cell's neighbors are the cells at distance 1, and being a neighbor is mutual. A step, and then
+  the opposite step, lead back to the same cell.
+- `offset_between` leads from one cell to the other, and no shorter offset does. `distance` is its
+  length, and is the same both ways.
+- A ring or a spiral has each cell at its distance exactly once, and no other, on a map or the plane.
+- A line on the plane goes from one end to the other a step at a time, and keeps within half a step
+  of the true line. On a map it's such a line, less the cells that are off the map. Wherever the true
+  line passes a cell of the map, it has that cell, or the other one of a tie.
+- A map's distances, rings, spirals and lines fail only for a center or an end that's off the map.
+- Finding a cell's slot, its neighbor in a direction or a distance on a map never panics, whatever
+  the coordinates.
+
+**Regions**
+- A turn is 60 degrees clockwise, and a mirror keeps the coordinate that it's named for. Both move
+  each value with its cell, and keep the distances between cells. Six turns restore a region, and so
+  do two mirrors.
+- A copy has just the cells that were asked for and are on the map, with their values.
+- A stamp writes the first of its cells to land on each cell of the map, and reports the later ones
+  as overlapping. It reports those that are off the map as outside, reports nothing else, and leaves
+  the rest of the map alone.
+- A grid that's filled or mapped keeps its shape, with the same edges joined.
+
+**Where the proofs stop.** Those about grids and regions are checked with Int or Char as the value,
+and `map` and `filled_by` with closures that have no effects. Arithmetic on a Hex panics if it
+overflows, as an Int's does, and the proofs cover the calls that don't panic or run out of memory.
 
 ## What's only tested
-- Which cells each shape has, which way each stagger, turn and mirror goes, which wraps are accepted,
-  and which cell a wrapped lookup arrives at.
-- Distances on a map, rings, spirals and lines, against plain models on many small shapes.
-- Filling, visiting and copying, the order of a region's cells, and which cells of a stamp overlap.
+- Which sizes a shape accepts, and which failure a refused call gives.
+- The order of the cells in a ring, a spiral, a region, a list of neighbors or a stamp's report, and
+  that those last two list no cell twice.
+- Which cell a line takes in a tie if both are on the map, and that it's the same in both directions.
+- Which of two equally short ways around a wrapped map is taken.
+- What `each`, `map` and `filled_by` pass to their closures and do with the answers, and making or
+  editing a region by hand.
+
+The tests also compare lookups, distances, rings, lines, copies and stamps with plain models, on
+small shapes of every kind.
+
+## What's checked at run time
+- That a region's offsets, and an anchor, are less than 2^62 steps from (0, 0).

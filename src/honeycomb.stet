@@ -158,8 +158,6 @@ internal proof fn Honeycomb.inside_is_shortest(self, way: Hex, offset: Hex) {
       reach(way.q, way.r) <= reach(other.q, other.r)
     }
   } by {
-    @periods().subtract(offset.q - way.q, offset.r - way.r, offset.q - other.q, offset.r - other.r)
-
     // Any other way ends in another copy, which is wholly further off.
     @copies_are_apart(other.q - way.q, other.r - way.r)
   }

@@ -30,6 +30,8 @@
 - Wrapping a shape again replaces its joins.
 - Distances and lines go as the crow flies. A line across a bay in custom rows leaves out the cells
   that are off the map, so it has fewer than `distance + 1`.
+- Of two equally short ways around the sides of a wrapped map, the one that runs more squarely across
+  its rows (or staggered columns) is taken. Any other tie goes to the way that crosses no edge.
 - A line has the same cells in both directions. Where it runs exactly between two cells, it prefers
   one that's on the map, and then the greater r, and then the greater q.
 - `neighbors` never lists a cell twice, or the cell itself, however narrow a wrapped map is.

@@ -118,7 +118,8 @@ fn Straight.fold(self, rows: Rows, cell: Hex) -> Hex? {
 }
 
 // Returns the shortest offset that leads to the same place as one between two cells of the rows. A
-// tie goes to the way that crosses no seam, so the way back is always the same one in reverse.
+// tie goes to the more upright way around the sides, and otherwise to the one that crosses no seam,
+// so the way back is always the same one in reverse.
 internal fn Seams.shortest(self, rows: Rows, offset: Hex) -> Hex {
   proved require @fit(rows), is_within(rows, offset)
 

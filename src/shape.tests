@@ -258,6 +258,16 @@ test "a line crosses a joined edge if that's shorter" {
   expect shape.offset_between(Hex(1, 0), Hex(6, 0)) == Hex(-3, 0)
 }
 
+test "of two ways that are equally short, the more upright is taken, or else the direct one" {
+  torus = Shape.rectangle(8, 8).wrapped(:all_edges)
+  halfway = each(Hex(4, 0), Hex(-2, 4))
+  expect torus.offset_between(Hex(0, 0), halfway) == halfway
+  expect torus.offset_between(halfway, Hex(0, 0)) == halfway.rotated(3)
+
+  tube = Shape.rectangle(3, 7).wrapped(:left_right)
+  expect tube.offset_between(Hex(0, 0), Hex(-1, 6)) == Hex(-4, 6)
+}
+
 test "a line across a bay has only the cells that are on the map" {
   shape = Shape.of_rows([2, 1, 2].map(length => Row { start: 0, length }))
   expect shape.line(Hex(1, 0), Hex(1, 2)) == [Hex(1, 0), Hex(1, 2)]

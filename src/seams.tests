@@ -55,6 +55,12 @@ test "a parallelogram wraps along its two axes" {
   }
 }
 
+test "a parallelogram that leans the other way wraps along its own slant" {
+  shape = Shape.of_rows([0, -1, -2].map(start => Row { start, length: 4 }))
+  wrap = each(Wrap.top_bottom, Wrap.all_edges)
+  expect shape.wrapped(wrap).neighbor(Hex(-2, 2), :southwest) == Hex(0, 0)
+}
+
 test "custom rows that spell a rectangle wrap as it does" {
   rows = [0, 0, -1, -1].map(start => Row { start, length: 5 })
   wrap = each(Wrap.all)

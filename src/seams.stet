@@ -236,9 +236,14 @@ spec fn fits_below(rows: Rows) -> Bool {
 }
 
 spec fn is_parallelogram(rows: Rows) -> Bool {
-  rows.spans.size > 1
-    and have_one_length(rows)
-    and every span in rows.spans { span.start == rows.spans[0].start }
+  rows.spans.size > 1 and have_one_length(rows) and (slant_by(rows, 1) or slant_by(rows, -1))
+}
+
+// Whether each row is drawn this many half cells to the right of the one above it.
+spec fn slant_by(rows: Rows, half_cells: Int) -> Bool {
+  every index, span in rows.spans {
+    2 * (span.start - rows.spans[0].start) + index == half_cells * index
+  }
 }
 
 // Whether these seams join the edges that were asked for, and no others.
@@ -250,7 +255,8 @@ internal spec fn Seams.join(self, rows: Rows, wrap: Wrap) -> Bool {
       and (width is none) == (wrap is :top_bottom)
       and (shift is none) == (wrap is :left_right)
       and if shift is some(q) {
-        2 * q == if fits_below(rows) { -rows.spans.size } else { 0 }
+        half_cells = if fits_below(rows) { 0 } else if slant_by(rows, 1) { 1 } else { -1 }
+        2 * q + rows.spans.size == half_cells * rows.spans.size
       }
   }
 }

@@ -101,11 +101,14 @@ fn may_wrap(rows: [Row], wrap: Wrap) -> Bool {
   // This is how far the top row is drawn to the right of the bottom one, in half cells.
   overhang = 2 * top.start - (2 * bottom.start + rows.size - 1)
   fits_below = top.length == bottom.length and overhang.abs() == 1
-  is_parallelogram = rows.size > 1 and rows.all(row => row == top)
   is_one_cell = rows.size == 1 and top.length == 1
 
+  // A parallelogram's side is straight, so every row is half a cell to the same side of the last.
+  drifts = List.filled_by(rows.size - 1, i => 2 * (rows[i + 1].start - rows[i].start) + 1)
+  has_straight_side = rows.size > 1 and drifts.all(drift => drift == drifts[0] and drift.abs() == 1)
+
   joins_sides = rows.all(row => row.length == top.length)
-  joins_ends = fits_below or is_parallelogram
+  joins_ends = fits_below or (joins_sides and has_straight_side)
   match wrap {
     :left_right => joins_sides
     :top_bottom => joins_ends
@@ -122,6 +125,30 @@ test "custom rows wrap just when README.md says that they do" {
   wrap = each(Wrap.all)
   for rows in small_stacks(each(1..=4)) {
     expect is_accepted(Shape.of_rows(rows, -1), wrap) == may_wrap(rows, wrap)
+  }
+}
+
+// Swaps left and right in rows whose r goes up from 0.
+fn mirror_image(rows: [Row]) -> List<Row> {
+  List.filled_by(rows.size, r => Row {
+    start: Hex(rows[r].start + rows[r].length - 1, r).mirrored(:r).q,
+    length: rows[r].length,
+  })
+}
+
+// This doesn't use the table, so it would catch a rule that forgot one side.
+test "custom rows wrap just as their mirror image does" {
+  wrap = each(Wrap.all)
+  for rows in small_stacks(each(1..=4)) {
+    plain = Shape.of_rows(rows)
+    plain_image = Shape.of_rows(mirror_image(rows))
+    expect is_accepted(plain, wrap) == is_accepted(plain_image, wrap)
+
+    shape = plain.wrapped(wrap) catch _ { continue }
+    image = plain_image.wrapped(wrap)
+    for cell in Hex(0, 0).spiral(5) {
+      expect image.locate(cell.mirrored(:r)) == shape.locate(cell).map(home => home.mirrored(:r))
+    }
   }
 }
 

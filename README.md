@@ -63,6 +63,10 @@ takes time and memory for each step between its ends, even where it's off the ma
 | Triangle | No | No | No |
 | Custom rows | If they're all the same length | If the top row fits straight below the bottom one, or they form a parallelogram of two or more rows | If both are allowed, or they form a hexagon |
 
+Rows form a parallelogram if they're all the same length, and each is half a cell to the same side of
+the one above, whether left or right. It wraps along that slant. But two such rows are also a
+rectangle, and wrap straight down.
+
 ## What's proved
 **Cells and slots**
 - Each shape has just the cells that were asked for.

@@ -62,6 +62,8 @@ fn outlines() -> List<Outline> {
 
   wide = custom([(2, 5), (2, 5), (2, 5)])
   tall = custom(List.filled(9, (0, 2)))
+  wide_leaning_back = custom([(2, 5), (1, 5), (0, 5)])
+  tall_leaning_back = custom(List.filled_by(8, index => (-index, 2)))
   barrel = custom([(0, 2), (-1, 3), (-2, 4), (-1, 2)])
   drifting = custom([(0, 3), (4, 3), (-5, 3), (-2, 3)])
   bay = custom([(0, 4), (0, 1), (0, 0), (-1, 4)])
@@ -69,6 +71,8 @@ fn outlines() -> List<Outline> {
   found + [
     Outline { shape: wide, across: Hex(5, 0), down: Hex(0, 3) },
     Outline { shape: tall, across: Hex(2, 0), down: Hex(0, 9) },
+    Outline { shape: wide_leaning_back, across: Hex(5, 0), down: Hex(-3, 3) },
+    Outline { shape: tall_leaning_back, across: Hex(2, 0), down: Hex(-8, 8) },
     Outline { shape: barrel, down: Hex(-2, 4) },
     Outline { shape: drifting, across: Hex(3, 0), down: Hex(-2, 4) },
     Outline { shape: bay, down: Hex(-2, 4) },

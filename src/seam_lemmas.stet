@@ -21,6 +21,11 @@ proof fn Straight.leads_back(self, rows: Rows, from: Hex, step: Hex, to: Hex) {
 
   claim @fold(rows, to.minus(step)) == from
   claim if rows.holds(to.minus(step)) { to.minus(step) == from }
+
+  // The way back crosses the same laps in reverse.
+  @periods(rows).reverse(from.q + step.q - to.q, from.r + step.r - to.r)
+  Seams.straight(self).folds_home(rows, to.minus(step), from)
+  @folds_home(rows, from, from, Laps { across: 0, down: 0 })
 }
 
 proof fn Seams.folds_home(self, rows: Rows, cell: Hex, home: Hex) {
@@ -79,7 +84,7 @@ proof fn division_is_unique(total: Int, divisor: Int, quotient: Int, left: Int) 
 proof fn one_lap_is_enough(q: Int, r: Int, shift: Int, height: Int, laps: Int) {
   spec once = if r > 0 { 1 } else if r < 0 { -1 } else { 0 }
 
-  require r.abs() < height, shift == 0 or 2 * shift == -height
+  require r.abs() < height, shift == 0 or 2 * shift == -height or shift == -height
 
   claim reach(q - laps * shift, r - laps * height)
     >= min(reach(q, r), reach(q - once * shift, r - once * height))

@@ -57,10 +57,13 @@ fn vertical_shift(rows: Rows) -> Coordinate fails WrapError {
   // cell to one side of the bottom row.
   if height % 2 == 0 and first.start - height / 2 - last.start is -1..=0 { return -height / 2 }
 
-  // A parallelogram repeats along its slant. A single row has no slant, and is a rectangle whose
-  // height is odd.
-  are_alike = rows.spans.all(span => span.start == first.start and span.length == first.length)
-  if height > 1 and are_alike { return 0 }
+  // A parallelogram repeats along its slant, which is to the southeast or the southwest. A single
+  // row has no slant, and is a rectangle whose height is odd.
+  if height > 1 and rows.spans.all(span => span.length == first.length) {
+    if rows.spans.all(span => span.start == first.start) { return 0 }
+    if every index, span in rows.spans { span.start == first.start - index } { return -height }
+  }
+
   fail :misaligned_edges
 }
 
@@ -276,7 +279,7 @@ spec fn Straight.fits(self, rows: Rows) -> Bool {
   })
     and if @shift is some(shift) {
       rows.spans.size > 0
-        and (shift == 0 or 2 * shift == -rows.spans.size)
+        and (shift == 0 or 2 * shift == -rows.spans.size or shift == -rows.spans.size)
         and rows.spans[0].length == rows.spans[rows.spans.size - 1].length
         and -1 <= rows.spans[0].start + shift - rows.spans[rows.spans.size - 1].start <= 0
     }

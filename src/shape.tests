@@ -1,3 +1,4 @@
+import tasks
 import ./samples { Sample, all_samples, all_shapes, open_shapes, squared_miss }
 import ./stagger { Staggered }
 
@@ -64,6 +65,16 @@ test "a shape that no list could hold is refused" {
   expect Shape.rectangle(huge, huge) fails :too_large
   expect Shape.triangle(huge) fails :too_large
   expect Shape.hexagon(huge) fails :too_large
+}
+
+// A call that needs more than this is stopped, before it can fill the machine's memory.
+const little_memory = tasks.Limits { memory: 1 << 20 }
+
+test "a rectangle with too many cells is refused, even if it has too many rows to build" {
+  expect tasks.isolated(
+    limits: little_memory,
+    () => Shape.rectangle(100_000, 4_294_967_295),
+  ) fails :too_large
 }
 
 test "a shape may reach the limits, but not pass them" {

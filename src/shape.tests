@@ -67,14 +67,28 @@ test "a shape that no list could hold is refused" {
   expect Shape.hexagon(huge) fails :too_large
 }
 
-// A call that needs more than this is stopped, before it can fill the machine's memory.
-const little_memory = tasks.Limits { memory: 1 << 20 }
+// Checks that a shape is refused, and stops the call if that takes more than a megabyte.
+fn expect_too_large(build: fn() -> Shape fails ShapeError) {
+  expect tasks.isolated(limits: tasks.Limits { memory: 1 << 20 }, build) fails :too_large
+}
 
 test "a rectangle with too many cells is refused, even if it has too many rows to build" {
-  expect tasks.isolated(
-    limits: little_memory,
-    () => Shape.rectangle(100_000, 4_294_967_295),
-  ) fails :too_large
+  expect_too_large(() => Shape.rectangle(100_000, 4_294_967_295))
+}
+
+type Side = Int where 1 <= it <= 1 << 48
+
+test "any shape with too many cells is refused in little memory" (width: Side, excess: Side) {
+  height = (1 << 48) / width + excess
+  for stagger in Stagger.all {
+    expect_too_large(() => Shape.rectangle(width, height, stagger))
+  }
+
+  // Without the excess, these are the largest that have at most 2^48 cells.
+  side = 23_726_565 + excess
+  radius = 9_686_329 + excess
+  for pointing in Pointing.all { expect_too_large(() => Shape.triangle(side, pointing)) }
+  expect_too_large(() => Shape.hexagon(radius))
 }
 
 test "a shape may reach the limits, but not pass them" {

@@ -29,6 +29,12 @@ internal fn checked_count(size: Int) -> Count fails ShapeError {
   Count.of(size) else fail :too_large
 }
 
+// Refuses a shape by its number of cells, before any rows are built. `Rows.new` would refuse it
+// too, but only after it had built them up to the limit, which can take more memory than there is.
+internal fn check_size(cells: i128) fails ShapeError {
+  if cells > limit { fail :too_large }
+}
+
 internal data Span { start: Coordinate, length: Count, first_slot: Count }
 
 internal type Rows {

@@ -3,7 +3,7 @@
 part nearby, wrapping
 
 import ./hex { Bearing, Direction, Hex, is_line, lists_once_if, passes, reach, steps_between }
-import ./rows { Row, Rows, ShapeError, checked_count }
+import ./rows { Row, Rows, ShapeError, check_size, checked_count }
 import ./seams { Seams, Wrap, WrapError, can_join, is_within }
 import ./stagger { Stagger }
 
@@ -37,6 +37,7 @@ pub fn Shape.rectangle(width: Int, height: Int, stagger: Stagger = :odd_rows) ->
   is_by_columns = stagger.is_by_columns()
   length = checked_count(if is_by_columns { height } else { width })
   lines = checked_count(if is_by_columns { width } else { height })
+  check_size(i128(length) * lines)
   count = if length == 0 { 0 } else { lines }
   Shape { rows: Rows(0, count, r => Row { start: -stagger.slant(r), length }), is_by_columns }
 }
@@ -52,6 +53,7 @@ pub fn Shape.triangle(side: Int, pointing: Pointing = :down) -> Shape fails Shap
     }
   }
 
+  check_size(i128(checked_count(side)) * (side + 1) / 2)
   Shape {
     rows: Rows(0, side, r => match pointing {
       :up => Row { start: -r, length: r + 1 }
@@ -68,6 +70,7 @@ pub fn Shape.hexagon(radius: Int) -> Shape fails ShapeError {
   }
 
   width = 2 * checked_count(radius) + 1
+  check_size(3 * i128(radius) * (radius + 1) + 1)
   Shape {
     rows: Rows(-radius, width, r => Row { start: -radius - min(r, 0), length: width - r.abs() }),
   }

@@ -17,11 +17,21 @@ test "the example in README.md" {
   expect map.stamp(Hex(4, 0), village).outside == [Hex(4, -1), Hex(5, -1)]
 }
 
+// This is README.md's advice for a center that's off the map.
+fn cells_near(shape: Shape, center: Hex) -> List<Hex> {
+  center.spiral(2).filter_map(cell => shape.locate(cell))
+}
+
 test "a center that's off the map can still reach it" {
   shape = Shape.of_rows([Row { start: 0, length: 4 }])
   center = Hex(-1, 0)
   expect shape.spiral(center, 2) fails OffMap { .. }
-  expect center.spiral(2).filter_map(cell => shape.locate(cell)) == [Hex(0, 0), Hex(1, 0)]
+  expect cells_near(shape, center) == [Hex(0, 0), Hex(1, 0)]
+}
+
+test "a center that's off a narrow wrapped map reaches each cell once" {
+  tube = Shape.rectangle(3, 3).wrapped(:left_right)
+  expect cells_near(tube, Hex(0, -1)).sorted_by(cell => (cell.r, cell.q)) == tube.cells()[..6]
 }
 
 test "shapes, grids and regions can be compared" {

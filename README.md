@@ -47,7 +47,8 @@ A `Stagger` converts to and from a column and a row, by `from_hex` and `to_hex`.
 
 A Hex's rings, spirals and lines ignore any map. A Shape's have only the map's cells, each once, and
 take the shortest way around if it wraps. They fail with `OffMap` if a center or an end is off the
-map. For such a center, use `center.spiral(2).filter_map(cell => shape.locate(cell))`.
+map. For such a center, use `Set.of(center.spiral(2).filter_map(cell => shape.locate(cell)))`. The
+Set drops any cell that's reached twice around a wrapped map.
 
 A lookup takes constant time. Beside its values, a grid keeps three numbers for each row. A line
 takes time and memory for each step between its ends, even where it's off the map.

@@ -19,7 +19,7 @@ test "the example in README.md" {
 
 // This is README.md's advice for a center that's off the map.
 fn cells_near(shape: Shape, center: Hex) -> List<Hex> {
-  center.spiral(2).filter_map(cell => shape.locate(cell))
+  Set.of(center.spiral(2).filter_map(cell => shape.locate(cell))).keys()
 }
 
 test "a center that's off the map can still reach it" {

@@ -67,9 +67,11 @@ test "a shape that no list could hold is refused" {
   expect Shape.hexagon(huge) fails :too_large
 }
 
-// Checks that a shape is refused, and stops the call if that takes more than a megabyte.
+// A call that needs more than this is stopped, before it can fill the machine's memory.
+const little_memory = tasks.Limits { memory: 1 << 20 }
+
 fn expect_too_large(build: fn() -> Shape fails ShapeError) {
-  expect tasks.isolated(limits: tasks.Limits { memory: 1 << 20 }, build) fails :too_large
+  expect tasks.isolated(limits: little_memory, build) fails :too_large
 }
 
 test "a rectangle with too many cells is refused, even if it has too many rows to build" {
@@ -301,6 +303,12 @@ test "a line across a bay has only the cells that are on the map" {
 test "a line across several bays has the cells between them" {
   shape = Shape.of_rows([2, 1, 2, 0, 1, 2, 2].map(length => Row { start: 0, length }))
   expect shape.line(Hex(1, 0), Hex(1, 6)) == [Hex(1, 0), Hex(1, 2), Hex(1, 5), Hex(1, 6)]
+}
+
+test "a line across a very wide bay takes little memory" {
+  shape = Shape.of_rows([Row { start: 0, length: 1 }, Row { start: 1 << 40, length: 1 }])
+  line = tasks.isolated(limits: little_memory, () => shape.line(Hex(0, 0), Hex(1 << 40, 1)))
+  expect line == shape.cells()
 }
 
 test "a center or an end that's off the map is refused" {

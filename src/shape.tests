@@ -311,6 +311,29 @@ test "a line across a very wide bay takes little memory" {
   expect line == shape.cells()
 }
 
+type Far = Int where -(1 << 47) <= it <= 1 << 47
+
+test "a small map answers in little memory, however far apart its rows are" (starts: [Far; 3]) {
+  rows = starts.map(start => Row { start, length: 2 }) + [Row { start: starts[0] - 2, length: 2 }]
+  plain = Shape.of_rows(rows)
+  for shape in [plain] + Wrap.all.map(wrap => plain.wrapped(wrap)) {
+    tasks.isolated(limits: little_memory, () => {
+      for from in shape.cells() {
+        for to in shape.cells() { expect_reached(shape, from, to) }
+      }
+    })
+  }
+}
+
+// Checks that each call that spans a distance gets from one cell to the other.
+fn expect_reached(shape: Shape, from: Hex, to: Hex) {
+  distance = shape.distance(from, to)
+  expect shape.ring(from, distance).has(to) and shape.spiral(from, distance).has(to)
+
+  line = shape.line(from, to)
+  expect line.first() == from and line.last() == to and shape.line(to, from) == line.reversed()
+}
+
 test "a center or an end that's off the map is refused" {
   shape = Shape.hexagon(1)
   away = Hex(each(2, Int.max_value()), 0)

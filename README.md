@@ -50,8 +50,9 @@ take the shortest way around if it wraps. They fail with `OffMap` if a center or
 map. For such a center, use `Set.of(center.spiral(2).filter_map(cell => shape.locate(cell)))`. The
 Set drops any cell that's reached twice around a wrapped map.
 
-A lookup takes constant time. Beside its values, a grid keeps three numbers for each row. A line
-takes time and memory for each step between its ends, even where it's off the map.
+A lookup takes constant time. Beside its values, a grid keeps three numbers for each row. The time
+and memory that a map's ring, spiral or line takes are limited by its number of cells, however large
+the radius is or however far apart the ends are.
 
 ## Wraparound
 `wrapped` fails unless the table allows it. A single cell counts as both a rectangle and a hexagon.

@@ -135,6 +135,32 @@ internal fn Hex.line_preferring(self, end: Hex, is_wanted: fn(Hex) -> Bool) -> L
   cells
 }
 
+// Returns the cell that `line_preferring` has at one step, without walking there.
+internal fn Hex.cell_on_line(self, end: Hex, step: Int, is_wanted: fn(Hex) -> Bool) -> Hex {
+  proved require 0 <= step <= steps_between(self, end)
+  proved require reach(@q, @r) <= 1 << 56, reach(end.q, end.r) <= 1 << 56
+
+  claim never panics
+  claim passes(self, end, step, result)
+  claim every other: Hex {
+    if passes(self, end, step, other) and is_wanted(other) { is_wanted(result) }
+  }
+
+  Bearing { length, corner, past_corner } = end.minus(self).bearing()
+  if length == 0 { return self }
+
+  // By then the line has gone `drift / length` steps sideways. A half is rounded down here.
+  sideways = corner.rotated(2)
+  drift = i128(step) * past_corner
+  aside = (2 * drift + length - 1) / (2 * length)
+  prove 0 <= aside <= step
+  cell = @step(corner, step).step(sideways, Int(aside))
+  error = Int(2 * (drift - aside * length))
+
+  proof only_a_tie_passes_two_cells(self, end, step, cell, sideways, error)
+  if error == length { break_tie(cell, cell.step(sideways), is_wanted) } else { cell }
+}
+
 fn break_tie(a: Hex, b: Hex, is_wanted: fn(Hex) -> Bool) -> Hex {
   (usual, other) = if (a.r, a.q) > (b.r, b.q) { (a, b) } else { (b, a) }
   if is_wanted(usual) { usual } else { other }
@@ -342,7 +368,7 @@ proof fn only_a_tie_passes_two_cells(
   }
 }
 
-proof fn only_the_ends_are_passed_there(from: Hex, to: Hex) {
+internal proof fn only_the_ends_are_passed_there(from: Hex, to: Hex) {
   claim every cell: Hex { passes(from, to, 0, cell) == (cell == from) }
   claim every cell: Hex {
     passes(from, to, steps_between(from, to), cell) == (cell == to)

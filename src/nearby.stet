@@ -59,42 +59,68 @@ pub fn Shape.line(self, from: Hex, to: Hex) -> List<Hex> fails OffMap {
   }
 
   claim if succeeds and @locate(from) is some(start) {
-    end = start.plus(@offset_between(from, to))
-    @skips_nothing(result, start, end) and any path: List<Hex> {
-      is_line(path, start, end) and result == path.filter_map(cell => @locate(cell))
-    }
+    @follows_line(result, start, start.plus(@offset_between(from, to)))
   }
 
   start = @home_of(from)
   end = start.plus(@offset_between(start, to))
-  path = start.line_preferring(end, cell => @has(cell))
-  cells = @locate_all(path)
-  prove @skips_nothing(cells, start, end) by {
-    prove every step in 0..=steps_between(start, end) {
-      every cell: Hex {
-        if passes(start, end, step, cell) and @has(cell) {
-          passes(start, end, step, path[step])
-            and @locate(path[step]) is some(home)
-            and cells.has(home)
-        }
-      }
-    }
-  }
-
-  cells
+  if start.distance_to(end) <= @size() { @walk_line(start, end) } else { @scan_line(start, end) }
 }
 
-// Returns the map's own names for the cells of a path, leaving out those that are off the map.
-fn Shape.locate_all(self, path: [Hex]) -> List<Hex> {
-  claim result == path.filter_map(cell => @locate(cell))
-  claim every cell in path {
-    if @locate(cell) is some(home) { result.has(home) }
+// Lists a line by taking each of its steps. Its time depends on the length alone.
+fn Shape.walk_line(self, start: Hex, end: Hex) -> List<Hex> {
+  proved require @has(start), @has(end)
+
+  claim @follows_line(result, start, end)
+
+  path = start.line_preferring(end, cell => @has(cell))
+  proof @a_path_follows_its_line(path, start, end)
+  path.filter_map(cell => @locate(cell))
+}
+
+// Gives the same list as `walk_line`, in a time that depends on the map alone. A line takes the
+// shortest way, so it can only reach a cell at the step that's the cell's distance.
+fn Shape.scan_line(self, start: Hex, end: Hex) -> List<Hex> {
+  proved require @is_direct(start, end)
+
+  claim @follows_line(result, start, end)
+
+  steps = @distances_from(start, start.distance_to(end))
+  taken = steps.map(step => @line_at(start, end, step))
+  proof @the_other_steps_are_off_the_map(start, end, steps, taken)
+  taken.filter_map(cell => @locate(cell))
+}
+
+// Returns where a line is after this many steps, which may be off the map.
+fn Shape.line_at(self, start: Hex, end: Hex, step: Int) -> Hex {
+  proved require @owns(start), 0 <= step <= steps_between(start, end) <= 1 << 52
+
+  claim never panics
+  claim @is_taken(start, end, step, result)
+
+  start.cell_on_line(end, step, cell => @has(cell))
+}
+
+// Returns the distances at which the map has a cell, in rising order and up to `farthest`.
+fn Shape.distances_from(self, center: Hex, farthest: Int) -> List<Int> {
+  proved require @owns(center)
+
+  claim @covers_distances(result, center, farthest)
+
+  var distances = @cells().map(cell => @shortest(center, cell).length())
+  prove every cell: Hex {
+    if @owns(cell) { distances.has(@shortest(center, cell).length()) }
+  } by {
+    @every_cell_is_listed(cell)
   }
 
-  claim if path.first() is some(cell) and @has(cell) { result.first() == @locate(cell) }
-  claim if path.last() is some(cell) and @has(cell) { result.last() == @locate(cell) }
-
-  path.filter_map(cell => @locate(cell))
+  prove every distance in distances { distance >= 0 }
+  distances.retain(distance => distance <= farthest)
+  prove every distance in distances { 0 <= distance <= farthest }
+  distances.sort()
+  prove every distance in distances { 0 <= distance <= farthest }
+  distances.dedup()
+  distances
 }
 
 // Lists some rings by walking around each of them. Its time depends on the radius alone.
@@ -201,6 +227,44 @@ spec fn Shape.has_scanned(
     is_passed = (@swapped(cell).r, @swapped(cell).q) < (r, q)
     belongs = is_passed and @is_in_rings(center, cell, nearest, farthest)
     lists_once_if(found.map(((_, listed)) => listed), cell, belongs)
+  }
+}
+
+// Whether the distances rise, and include that of each cell that's within `farthest` of the center.
+spec fn Shape.covers_distances(self, distances: [Int], center: Hex, farthest: Int) -> Bool {
+  @owns(center) and rise_within(distances, farthest) and every cell: Hex {
+    if @is_in_rings(center, cell, 0, farthest) { distances.has(@shortest(center, cell).length()) }
+  }
+}
+
+spec fn rise_within(steps: [Int], last: Int) -> Bool {
+  every i, step in steps {
+    0 <= step <= last and every j in 0..i { steps[j] < step }
+  }
+}
+
+// A line on the plane, which may have more cells than a List in code could hold.
+spec data Path { cells: List<Hex> }
+
+// Whether the cells are those of a line on the plane, less any that are off the map.
+pub spec fn Shape.follows_line(self, cells: [Hex], start: Hex, end: Hex) -> Bool {
+  cells.first() == @locate(start)
+    and cells.last() == @locate(end)
+    and @skips_nothing(cells, start, end)
+    and any path: Path {
+      is_line(path.cells, start, end) and cells == path.cells.filter_map(cell => @locate(cell))
+    }
+}
+
+// Whether `end` is where the shortest way from `start` to some cell of the map comes out.
+spec fn Shape.is_direct(self, start: Hex, end: Hex) -> Bool {
+  @owns(start) and @locate(end) is some(home) and end == start.plus(@shortest(start, home))
+}
+
+// Whether the true line passes a cell at this step, and it's on the map if any such cell is.
+spec fn Shape.is_taken(self, start: Hex, end: Hex, step: Int, cell: Hex) -> Bool {
+  passes(start, end, step, cell) and every other: Hex {
+    if passes(start, end, step, other) and @has(other) { @has(cell) }
   }
 }
 

@@ -68,6 +68,7 @@ fn outlines() -> List<Outline> {
   drifting = custom([(0, 3), (4, 3), (-5, 3), (-2, 3)])
   bay = custom([(0, 4), (0, 1), (0, 0), (-1, 4)])
   comb = custom([(0, 6), (0, 1), (-1, 5), (0, 0), (2, 1), (-2, 2), (-3, 7)])
+  islands = custom([(0, 2), (9, 2), (18, 2), (-2, 2)])
   found + [
     Outline { shape: wide, across: Hex(5, 0), down: Hex(0, 3) },
     Outline { shape: tall, across: Hex(2, 0), down: Hex(0, 9) },
@@ -77,6 +78,7 @@ fn outlines() -> List<Outline> {
     Outline { shape: drifting, across: Hex(3, 0), down: Hex(-2, 4) },
     Outline { shape: bay, down: Hex(-2, 4) },
     Outline { shape: comb },
+    Outline { shape: islands, across: Hex(2, 0), down: Hex(-2, 4) },
     Outline { shape: distant_hexagon() },
   ]
 }

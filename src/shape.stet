@@ -1,8 +1,11 @@
 // The outline of a map: which cells it has, and which slot each of them is stored in.
 
-part nearby, wrapping
+part line_lemmas, nearby, wrapping
 
-import ./hex { Bearing, Direction, Hex, is_line, lists_once_if, passes, reach, steps_between }
+import ./hex {
+  Bearing, Direction, Hex, only_the_ends_are_passed_there, is_line, lists_once_if, passes, reach,
+  steps_between,
+}
 import ./rows { Row, Rows, ShapeError, check_size, checked_count }
 import ./seams { Seams, Wrap, WrapError, can_join, is_within }
 import ./stagger { Stagger }

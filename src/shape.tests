@@ -273,6 +273,7 @@ test "a line has each cell of the map that a ruler would pass, in every shape" {
         line = sample.shape.line(from, to)
         expect sample.locate(from.plus(offset)) == to
         expect line == ruled_line(sample, from, offset)
+        expect line == sample.shape.scan_line(from, from.plus(offset))
         expect sample.shape.line(to, from) == line.reversed()
       }
     }

@@ -84,8 +84,8 @@ rectangle, and wrap straight down.
   is. In a rectangle, that's the remainder of its staggered column and row.
 
 **Neighbors, distances, rings and lines**, in every shape and across every joined edge
-- A cell's neighbors are the cells at distance 1, and being a neighbor is mutual. A step, and then
-  the opposite step, lead back to the same cell.
+- A cell's neighbors are the cells at distance 1, each listed once, and being a neighbor is mutual.
+  A step, and then the opposite step, lead back to the same cell.
 - `offset_between` leads from one cell to the other, and no shorter offset does. `distance` is its
   length, and is the same both ways.
 - A ring or a spiral has each cell at its distance exactly once, and no other, on a map or the plane.
@@ -102,9 +102,11 @@ rectangle, and wrap straight down.
   do two mirrors.
 - A copy has just the cells that were asked for and are on the map, with their values.
 - A stamp writes the first of its cells to land on each cell of the map, and reports the later ones
-  as overlapping. It reports those that are off the map as outside, reports nothing else, and leaves
-  the rest of the map alone.
-- A grid that's filled or mapped keeps its shape, with the same edges joined.
+  as overlapping. It reports those that are off the map as outside, reports nothing else and no cell
+  twice, and leaves the rest of the map alone.
+- A grid that's filled or mapped keeps its shape, with the same edges joined, and each cell gets the
+  value that was made for it.
+- A filled region has just the offsets that were given, and setting one changes no other.
 
 **Where the proofs stop.** Those about grids and regions are checked with Int or Char as the value,
 and `map` and `filled_by` with closures that have no effects. Arithmetic on a Hex panics if it
@@ -112,12 +114,11 @@ overflows, as an Int's does, and the proofs cover the calls that don't panic or 
 
 ## What's only tested
 - Which sizes a shape accepts, and which failure a refused call gives.
-- The order of the cells in a ring, a spiral, a region, a list of neighbors or a stamp's report, and
-  that those last two list no cell twice.
+- The order of the cells in a ring, a spiral, a region, a list of neighbors or a stamp's report.
 - Which cell a line takes in a tie if both are on the map, and that it's the same in both directions.
 - Which of two equally short ways around a wrapped map is taken.
-- What `each`, `map` and `filled_by` pass to their closures and do with the answers, and making or
-  editing a region by hand.
+- What `each` passes to its closure.
+- That a huge shape is refused, and a wide bay is crossed, in little memory.
 
 The tests also compare lookups, distances, rings, lines, copies and stamps with plain models, on
 small shapes of every kind.

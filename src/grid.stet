@@ -29,6 +29,13 @@ pub fn Grid.filled<T: Owned + Copy>(take shape: Shape, value: T) -> Grid<T> {
 pub fn Grid.filled_by<T: Owned, E>(take shape: Shape, value_at: fn(Hex) -> T fails E) -> Grid<T>
     fails E {
   claim if succeeds { result.shape == shape }
+  claim if succeeds {
+    every cell: Hex {
+      if shape.owns(cell) and value_at(cell) returns value {
+        identical(result.get(cell), some(value))
+      }
+    }
+  }
 
   slots = shape.map((cell, _) => value_at(cell))
   Grid { shape, slots }
@@ -68,6 +75,15 @@ pub fn Grid.each<T: Owned, E>(self, visit: fn(Hex, T) fails E) fails E {
 // Returns a grid of the same shape, whose values are worked out from this one's.
 pub fn Grid.map<T: Owned, U: Owned, E>(self, convert: fn(Hex, T) -> U fails E) -> Grid<U> fails E {
   claim if succeeds { result.shape == @shape }
+  claim if succeeds {
+    every cell: Hex {
+      if @shape.owns(cell)
+          and @get(cell) is some(value)
+          and convert(cell, value) returns converted {
+        identical(result.get(cell), some(converted))
+      }
+    }
+  }
 
   Grid { shape: @shape, slots: @shape.map((cell, slot) => convert(cell, @slots[slot])) }
 }
@@ -155,6 +171,10 @@ pub fn Grid.stamp<T: Owned + Copy>(edit self, anchor: Offset, region: Region<T>)
     any offset, _ in region.cells { cell == anchor.plus(offset) }
   }
 
+  claim every cell: Hex {
+    result.outside.count_of(cell) + result.overlapping.count_of(cell) <= 1
+  }
+
   claim every cell in result.outside { not @shape.has(cell) }
   claim @shape.is_wrapped() or result.overlapping.is_empty()
   claim every slot in 0..@slots.size {
@@ -177,6 +197,17 @@ pub fn Grid.stamp<T: Owned + Copy>(edit self, anchor: Offset, region: Region<T>)
     invariant every index, its_offset in offsets {
       unwritten.overlapping.has(anchor.plus(its_offset))
         == (index < count and lands_again(@shape, anchor, offsets, index))
+    }
+
+    invariant every cell: Hex {
+      unwritten.outside.count_of(cell) + unwritten.overlapping.count_of(cell) <= 1
+    }
+
+    invariant every later: Offset {
+      if _rest.has(later) {
+        not unwritten.outside.has(anchor.plus(later))
+          and not unwritten.overlapping.has(anchor.plus(later))
+      }
     }
 
     invariant @shape == old @shape and @slots.size == @shape.size()

@@ -20,6 +20,10 @@ Region is Equal
 pub fn Region.new() -> Region<T> { Region { cells: Map() } }
 
 pub fn Region.filled<T: Owned + Copy>(offsets: [Hex], value: T) -> Region<T> {
+  claim every offset: Offset {
+    identical(result.get(offset), if offsets.has(offset) { some(value) } else { none })
+  }
+
   Region { cells: Map.of(offsets, offset => (Offset(offset), value)) }
 }
 
@@ -31,7 +35,14 @@ pub fn Region.offsets(self) -> List<Hex> { @cells.map((offset, _) => Hex(offset.
 pub fn Region.get(self, offset: Hex) -> edit T? { @cells.get(try Offset.of(offset)) }
 
 // Adds a cell, or replaces its value.
-pub fn Region.set(edit self, offset: Offset, take value: T) { @cells[offset] = value }
+pub fn Region.set(edit self, offset: Offset, take value: T) {
+  claim identical(@get(offset), some(old value))
+  claim every other: Hex {
+    other == offset or identical(@get(other), (old self).get(other))
+  }
+
+  @cells[offset] = value
+}
 
 // Visits each offset with its value. It stops if `visit` fails.
 pub fn Region.each<T: Owned, E>(self, visit: fn(Hex, T) fails E) fails E {

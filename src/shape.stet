@@ -182,14 +182,16 @@ pub fn Shape.neighbor(self, cell: Hex, direction: Direction) -> Hex? {
 // Returns the other cells that touch this one, clockwise from the east. On a wrapped map that's so
 // narrow that a cell lies in two directions, it's listed once.
 pub fn Shape.neighbors(self, cell: Hex) -> List<Hex> {
-  claim every other: Hex { result.has(other) == @touches(cell, other, Direction.all) }
+  claim every other: Hex {
+    lists_once_if(result, other, @touches(cell, other, Direction.all))
+  }
 
   home = @locate(cell) else return []
   var cells = List<Hex>()
   cells.reserve(6)
   for done, direction in Direction.all {
     invariant every other: Hex {
-      cells.has(other) == @touches(cell, other, Direction.all[..done])
+      lists_once_if(cells, other, @touches(cell, other, Direction.all[..done]))
     }
 
     if @locate(home.step(direction)) is some(next) and next != home and not cells.has(next) {

@@ -71,7 +71,8 @@ rectangle, and wrap straight down.
 
 ## What's proved
 **Cells and slots**
-- Each shape has just the cells that were asked for.
+- Each shape has just the cells that were asked for. Custom rows are refused only for a negative
+  length, more than 2^48 cells or a coordinate beyond 2^48.
 - Every cell of a shape has exactly one slot, every slot belongs to a cell, and a grid has one value
   for each slot. Setting a cell changes no other.
 - Converting to staggered rows and columns, and back, gives the same cell. Each stagger pushes just
@@ -113,7 +114,7 @@ and `map` and `filled_by` with closures that have no effects. Arithmetic on a He
 overflows, as an Int's does, and the proofs cover the calls that don't panic or run out of memory.
 
 ## What's only tested
-- Which sizes a shape accepts, and which failure a refused call gives.
+- Which sizes a rectangle, a triangle or a hexagon accepts, and which failure a refused call gives.
 - The order of the cells in a ring, a spiral, a region, a list of neighbors or a stamp's report.
 - Which cell a line takes in a tie if both are on the map, and that it's the same in both directions.
 - Which of two equally short ways around a wrapped map is taken.

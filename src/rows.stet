@@ -136,3 +136,8 @@ internal spec fn Rows.holds(self, cell: Hex) -> Bool {
   0 <= cell.r - @top < @spans.size
     and 0 <= cell.q - @spans[cell.r - @top].start < @spans[cell.r - @top].length
 }
+
+// Whether a run of coordinates starts and ends within 2^48 of 0.
+pub spec fn is_in_range(start: Int, length: Int) -> Bool {
+  0 <= length <= 1 << 48 and -(1 << 48) <= start <= 1 << 48 and start + length - 1 <= 1 << 48
+}

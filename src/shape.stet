@@ -6,7 +6,7 @@ import ./hex {
   Bearing, Direction, Hex, only_the_ends_are_passed_there, is_line, lists_once_if, passes, reach,
   steps_between,
 }
-import ./rows { Row, Rows, ShapeError, check_size, checked_count }
+import ./rows { Row, Rows, ShapeError, check_size, checked_count, is_in_range }
 import ./seams { Seams, Wrap, WrapError, can_join, is_within }
 import ./stagger { Stagger }
 
@@ -81,6 +81,10 @@ pub fn Shape.hexagon(radius: Int) -> Shape fails ShapeError {
 
 // Has the given rows, whose r goes up from `top`. A row may be empty.
 pub fn Shape.of_rows(rows: [Row], top: Int = 0) -> Shape fails ShapeError {
+  claim succeeds
+    == (is_in_range(top, rows.size)
+      and rows.all(row => is_in_range(row.start, row.length))
+      and rows.sum(row => row.length) <= 1 << 48)
   claim if succeeds {
     not result.is_wrapped() and every cell: Hex {
       index = cell.r - top

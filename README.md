@@ -86,7 +86,7 @@ rectangle, and wrap straight down.
 
 **Neighbors, distances, rings and lines**, in every shape and across every joined edge
 - A cell's neighbors are the cells at distance 1, each listed once, and being a neighbor is mutual.
-  A step, and then the opposite step, lead back to the same cell.
+  A step goes in the direction that was asked for, and the opposite step leads back.
 - `offset_between` leads from one cell to the other, and no shorter offset does. `distance` is its
   length, and is the same both ways.
 - A ring or a spiral has each cell at its distance exactly once, and no other, on a map or the plane.

@@ -36,7 +36,11 @@ pub fn Hex.length(self) -> Int { max(max(@q.abs(), @r.abs()), @s().abs()) }
 pub fn Hex.distance_to(self, other: Hex) -> Int { other.minus(self).length() }
 
 // Returns the six cells that touch this one, clockwise from the east.
-pub fn Hex.neighbors(self) -> List<Hex> { Direction.all.map(direction => @step(direction)) }
+pub fn Hex.neighbors(self) -> List<Hex> {
+  claim every cell: Hex { lists_once_if(result, cell, steps_between(self, cell) == 1) }
+
+  Direction.all.map(direction => @step(direction))
+}
 
 // Returns the cells that are exactly `radius` steps away, clockwise from the east.
 pub fn Hex.ring(self, radius: Int) -> List<Hex> {

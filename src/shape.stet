@@ -179,6 +179,12 @@ pub fn Shape.each<E>(self, visit: fn(Hex, Size) fails E) fails E {
 // Returns the cell that's one step away, or none if either cell is off the map.
 pub fn Shape.neighbor(self, cell: Hex, direction: Direction) -> Hex? {
   claim never panics
+  claim every next: Hex {
+    (result == next)
+      == (@locate(cell) is some(home)
+        and @owns(next)
+        and @is_same_place(home.step(direction), next))
+  }
 
   @locate((try @locate(cell)).step(direction))
 }

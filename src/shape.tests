@@ -123,6 +123,19 @@ test "neighbors reach across joined edges" {
   expect Shape.hexagon(0).wrapped(:all_edges).neighbors(Hex(0, 0)) == []
 }
 
+test "each neighbor lies in its own direction, and they're listed clockwise, in every shape" {
+  for sample in all_samples() {
+    for cell in sample.cells {
+      for direction in Direction.all {
+        expect sample.shape.neighbor(cell, direction) == sample.locate(cell.step(direction))
+      }
+
+      around = cell.neighbors().filter_map(next => sample.locate(next))
+      expect sample.shape.neighbors(cell) == Set.of(around).keys().filter(next => next != cell)
+    }
+  }
+}
+
 test "being a neighbor is mutual in every shape" {
   for shape in all_shapes() {
     for cell in shape.cells() {

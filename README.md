@@ -74,7 +74,7 @@ rectangle, and wrap straight down.
 - Each shape has just the cells that were asked for. Custom rows are refused only for a negative
   length, more than 2^48 cells or a coordinate beyond 2^48.
 - Every cell of a shape has exactly one slot, every slot belongs to a cell, and a grid has one value
-  for each slot. Setting a cell changes no other.
+  for each slot, which is its place in `values`. Setting a cell changes no other.
 - Converting to staggered rows and columns, and back, gives the same cell. Each stagger pushes just
   the rows or columns that it names.
 
@@ -107,7 +107,8 @@ rectangle, and wrap straight down.
   twice, and leaves the rest of the map alone.
 - A grid that's filled or mapped keeps its shape, with the same edges joined, and each cell gets the
   value that was made for it.
-- A filled region has just the offsets that were given, and setting one changes no other.
+- A filled region has just the offsets that were given, and setting one changes no other. `offsets`
+  lists just those that have a value.
 
 **Where the proofs stop.** Those about grids and regions are checked with Int or Char as the value,
 and `map` and `filled_by` with closures that have no effects. Arithmetic on a Hex panics if it

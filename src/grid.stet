@@ -242,3 +242,12 @@ pub spec fn lands_again(shape: Shape, anchor: Offset, offsets: [Offset], index: 
     and shape.slot_of(anchor.plus(offsets[index])) is some(slot)
     and any earlier in 0..index { shape.slot_of(anchor.plus(offsets[earlier])) == slot }
 }
+
+pub proof fn the_flat_list_has_each_value_at_its_slot(grid: Grid<Int>, cell: Hex) {
+  claim grid.values().size == grid.shape.size()
+  claim if grid.shape.slot_of(cell) is some(slot) {
+    grid.get(cell) == grid.values()[slot]
+  } else {
+    grid.get(cell) is none
+  }
+}

@@ -29,7 +29,12 @@ pub fn Region.filled<T: Owned + Copy>(offsets: [Hex], value: T) -> Region<T> {
 
 pub fn Region.size(self) -> Size { @cells.size }
 
-pub fn Region.offsets(self) -> List<Hex> { @cells.map((offset, _) => Hex(offset.q, offset.r)) }
+pub fn Region.offsets(self) -> List<Hex> {
+  claim result.size == @size()
+  claim every offset: Hex { result.has(offset) == (@get(offset) is not none) }
+
+  @cells.map((offset, _) => Hex(offset.q, offset.r))
+}
 
 // Returns the value at an offset, which can be changed in place.
 pub fn Region.get(self, offset: Hex) -> edit T? { @cells.get(try Offset.of(offset)) }

@@ -348,11 +348,19 @@ fn expect_reached(shape: Shape, from: Hex, to: Hex) {
   expect line.first() == from and line.last() == to and shape.line(to, from) == line.reversed()
 }
 
-test "a center or an end that's off the map is refused" {
+// Returns the cell that a call says is off the map.
+fn refused_cell<T>(call: fn() -> T fails OffMap) -> Hex? {
+  _ = call() catch e { return e.cell }
+  none
+}
+
+test "a center or an end that's off the map is refused, and named in the failure" {
   shape = Shape.hexagon(1)
   away = Hex(each(2, Int.max_value()), 0)
-  expect shape.ring(away, 1) fails OffMap { .. }
-  expect shape.spiral(away, 1) fails OffMap { .. }
-  expect shape.line(Hex(0, 0), away) fails OffMap { .. }
-  expect shape.distance(away, Hex(0, 0)) fails OffMap { .. }
+  expect refused_cell(() => shape.ring(away, 1)) == away
+  expect refused_cell(() => shape.spiral(away, 1)) == away
+
+  (from, to) = each((Hex(0, 0), away), (away, Hex(0, 0)))
+  expect refused_cell(() => shape.line(from, to)) == away
+  expect refused_cell(() => shape.distance(from, to)) == away
 }

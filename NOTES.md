@@ -5,7 +5,12 @@
   straight across, straight down, along the slant of a parallelogram, or around a hexagon. Any other
   join is refused, even where a twisted one exists, as for a rectangle with an odd number of
   staggered rows. So is a slanted join of rows that start in line but differ in length, although
-  their top and bottom could meet.
+  their top and bottom could meet. Custom rows are judged as rows, so a rectangle of staggered
+  columns may not wrap if it's spelled that way, and an empty row at the top or the bottom stops any
+  wrap.
+- **How should a parallelogram of two rows wrap?** It's also a rectangle, and here it wraps straight
+  down, so a map of 4 by 2 takes (0, 2) to (1, 0), where one of 4 by 3 takes (0, 3) to (0, 0). A
+  `Shape.parallelogram` could let the caller say which is meant.
 - **May a custom row have a hole?** Here it can't: a row is one unbroken run of cells, or is empty.
   A region can be any set of cells.
 - **What if a stamp is so large that it wraps onto itself?** The first cell to land is kept, and the
@@ -23,10 +28,13 @@
 
 ## Other rules
 - A shape may have no cells, and then can't wrap. One with a negative size, more than 2^48 cells (the
-  most that a list holds) or a coordinate beyond 2^48 is refused.
+  most that a list holds) or a coordinate beyond 2^48 is refused. So is a rectangle with a side over
+  2^48, even if its other side is 0.
 - Slots go row by row, or column by column in a rectangle of staggered columns.
 - On a wrapped map, every call accepts a cell beyond a joined edge, and `has` is true of it.
 - A ring starts in the east and goes clockwise. A negative radius gives no cells.
+- A hexagon can wrap in two ways, which are mirror images. Here one of radius n repeats by
+  (2n + 1, -n), so a step east from its east corner arrives at its southwest corner.
 - Wrapping a shape again replaces its joins.
 - Distances and lines go as the crow flies. A line across a bay in custom rows leaves out the cells
   that are off the map, so it has fewer than `distance + 1`.
@@ -39,4 +47,5 @@
 - A cell that's off the map has no neighbors, and is left out of a copied region.
 - A stamp reports its unwritten cells by where they landed, before any wrapping.
 - A region's offsets and anchors have to be less than 2^62 steps from (0, 0). Storing an offset
-  that's further, or passing such an anchor, is a panic, before anything changes.
+  that's further, or passing such an anchor, is a panic, before anything changes. `copy_region` may
+  panic on such an offset even if it's off the map.

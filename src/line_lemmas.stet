@@ -11,7 +11,6 @@ proof fn Shape.a_path_follows_its_line(self, path: [Hex], start: Hex, end: Hex) 
   claim @follows_line(cells, start, end)
 
   @locating_keeps_the_ends(path)
-  prove is_line(Path { cells: path }.cells, start, end)
   prove @skips_nothing(cells, start, end) by {
     prove every step in 0..=steps_between(start, end) {
       every cell: Hex {
@@ -61,7 +60,6 @@ proof fn Shape.the_other_steps_are_off_the_map(
 
   // This is the path that taking every step would give.
   path = range_list(0, length + 1).map(step => @line_at(start, end, step))
-  prove every step, cell in path { @is_taken(start, end, step, cell) }
   prove every step in 1..path.size { steps_between(path[step - 1], path[step]) == 1 } by {
     the_next_cell_passed_is_a_neighbor(start, end, step, path[step - 1], path[step])
   }
@@ -148,16 +146,8 @@ proof fn the_next_cell_passed_is_a_neighbor(from: Hex, to: Hex, step: Int, cell:
 
   a_line_never_detours(from, to, step - 1, cell)
   a_line_never_detours(from, to, step, next)
-  origin = from.q + from.r
   an_axis_never_jumps(length, to.q - from.q, step, cell.q - from.q, next.q - from.q)
   an_axis_never_jumps(length, to.r - from.r, step, cell.r - from.r, next.r - from.r)
-  an_axis_never_jumps(
-    length,
-    to.q + to.r - origin,
-    step,
-    cell.q + cell.r - origin,
-    next.q + next.r - origin,
-  )
 }
 
 // This is `passes` on one axis, along which the whole line goes `total` and the cell is at `gone`.

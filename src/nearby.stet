@@ -114,9 +114,7 @@ fn Shape.distances_from(self, center: Hex, farthest: Int) -> List<Int> {
     @every_cell_is_listed(cell)
   }
 
-  prove every distance in distances { distance >= 0 }
   distances.retain(distance => distance <= farthest)
-  prove every distance in distances { 0 <= distance <= farthest }
   distances.sort()
   prove every distance in distances { 0 <= distance <= farthest }
   distances.dedup()

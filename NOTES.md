@@ -1,20 +1,7 @@
 # Notes
 
 ## Open questions about the spec
-- **Which shapes may wrap?** The spec says when to refuse, but not what to accept. Edges are joined
-  straight across, straight down, along the slant of a parallelogram, or around a hexagon. Any other
-  join is refused, even where a twisted one exists, as for a rectangle with an odd number of
-  staggered rows. So is a slanted join of rows that start in line but differ in length, although
-  their top and bottom could meet. Custom rows are judged as rows, so a rectangle of staggered
-  columns may not wrap if it's spelled that way, and an empty row at the top or the bottom stops any
-  wrap.
-- **How should a parallelogram of two rows wrap?** It's also a rectangle, and here it wraps straight
-  down, so a map of 4 by 2 takes (0, 2) to (1, 0), where one of 4 by 3 takes (0, 3) to (0, 0). A
-  `Shape.parallelogram` could let the caller say which is meant.
-- **May a custom row have a hole?** Here it can't: a row is one unbroken run of cells, or is empty.
-  A region can be any set of cells.
-- **What if a stamp is so large that it wraps onto itself?** The first cell to land is kept, and the
-  later ones are reported, apart from those that fell outside.
+None.
 
 ## Rules that must always hold
 1. Every cell of my map has exactly one slot, and every slot belongs to a cell.
@@ -25,12 +12,25 @@
 6. Converting a cell to staggered rows and columns, and back, gives me the same cell.
 7. A ring or a spiral never misses a cell or counts one twice, and a line never jumps over a cell of
    the map.
+8. Each point that I bin goes into exactly one cell or is reported to me, and a map that covers a box
+   loses no point of that box.
+9. A cell's center lies in that cell, and cells that share a corner give exactly the same numbers for
+   it.
+10. A circle never misses a cell or lists one twice, however the map wraps.
 
 ## Other rules
 - A shape may have no cells, and then can't wrap. One with a negative size, more than 2^48 cells (the
   most that a list holds) or a coordinate beyond 2^48 is refused. So is a rectangle with a side over
   2^48, even if its other side is 0.
-- Slots go row by row, or column by column in a rectangle of staggered columns.
+- A custom row is one unbroken run of cells, or is empty. A region can be any set of cells.
+- Slots go row by row. They go column by column in a rectangle of staggered columns, and in a shape
+  that covers a box with flat tops.
+- Edges are joined straight across, straight down, along the slant of a parallelogram, or around a
+  hexagon. Any other join is refused, even where a twisted one exists, and so is a slanted join of
+  rows that differ in length. Custom rows are judged as rows, so a rectangle of staggered columns may
+  not wrap if it's spelled that way, and an empty row at the top or the bottom stops any wrap.
+- A parallelogram of two rows wraps straight down, so a map of 4 by 2 takes (0, 2) to (1, 0), where
+  one of 4 by 3 takes (0, 3) to (0, 0).
 - On a wrapped map, every call accepts a cell beyond a joined edge, and `has` is true of it.
 - A ring starts in the east and goes clockwise. A negative radius gives no cells.
 - A hexagon can wrap in two ways, which are mirror images. Here one of radius n repeats by
@@ -45,7 +45,16 @@
 - `neighbors` never lists a cell twice, or the cell itself, however narrow a wrapped map is.
   `neighbor` may return either, since it answers for one direction.
 - A cell that's off the map has no neighbors, and is left out of a copied region.
-- A stamp reports its unwritten cells by where they landed, before any wrapping.
+- A stamp reports its unwritten cells by where they landed, before any wrapping. If it wraps onto
+  itself, the first cell to land is kept, and the later ones are reported apart from those outside.
 - A region's offsets and anchors have to be less than 2^62 steps from (0, 0). Storing an offset
   that's further, or passing such an anchor, is a panic, before anything changes. `copy_region` may
   panic on such an offset even if it's off the map.
+- A point on an edge or a corner goes to the greater r, and then the greater q, before any wrapping,
+  and even if that cell is off the map.
+- A cell beyond the limit on points still has a center and corners, but they're unusable points.
+- Any layout goes with any shape, even pointed tops with staggered columns.
+- A box's cover has every cell that touches the box, even at a border that belongs to its neighbor.
+- A box with an unusable corner is refused for that, even if it's also reversed. A circle with an
+  unusable point is refused for that, whatever its distance.
+- If my function fails while items are folded into a grid, the earlier items stay in it.

@@ -4,8 +4,11 @@ pub module
 
 import ./src/grid
 import ./src/hex
+import ./src/layout
+import ./src/mesh
 import ./src/region
 import ./src/rows
+import ./src/ruler
 import ./src/seams
 import ./src/shape
 import ./src/stagger
@@ -29,3 +32,8 @@ pub type WrongCount = grid.WrongCount
 pub type Region<T: Owned> = region.Region<T>
 pub type Offset = region.Offset
 pub type Unwritten = grid.Unwritten
+
+pub type Point = layout.Point
+pub type Layout = layout.Layout
+pub type Tops = mesh.Tops
+pub type LayoutError = ruler.LayoutError

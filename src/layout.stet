@@ -1,0 +1,54 @@
+// Where the cells are drawn, in floating-point coordinates whose y grows downward.
+
+import arrays
+import ./hex { Hex }
+import ./mesh { Node, Tops }
+import ./ruler { LayoutError, Ruler }
+
+pub data Point { x: F64, y: F64 }
+
+Point is Shown {
+  fn text(self) -> Text { "({@x}, {@y})" }
+}
+
+pub fn Point.new(x: F64, y: F64) -> Point { Point { x, y } }
+
+pub type Layout { pub readonly tops: Tops, x: Ruler, y: Ruler }
+
+Layout is Equal
+
+// Takes the width and the height of one cell, and the center of cell (0, 0).
+pub fn Layout.new(tops: Tops, width: F64, height: F64, origin: Point = Point(0.0, 0.0)) -> Layout
+    fails LayoutError {
+  (across, down) = tops.ticks()
+  Layout { tops, x: Ruler(origin.x, width, across), y: Ruler(origin.y, height, down) }
+}
+
+// Makes a layout of regular hexagons, from the length of a side.
+pub fn Layout.regular(tops: Tops, side: F64, origin: Point = Point(0.0, 0.0)) -> Layout
+    fails LayoutError {
+  short = side * 3.0.sqrt()
+  long = side * 2.0
+  match tops {
+    :pointed => Layout(tops, short, long, origin)
+    :flat => Layout(tops, long, short, origin)
+  }
+}
+
+pub fn Layout.width(self) -> F64 { @x.cell_size() }
+
+pub fn Layout.height(self) -> F64 { @y.cell_size() }
+
+pub fn Layout.origin(self) -> Point { Point(@x.origin, @y.origin) }
+
+pub fn Layout.center(self, cell: Hex) -> Point { @point_at(@tops.center(cell)) }
+
+// Returns a cell's corners clockwise, from the top if it's pointed and from the right if it's flat.
+// They aren't measured from the center, since cells that share one would then round it differently.
+pub fn Layout.corners(self, cell: Hex) -> [Point; 6] {
+  arrays.map(@tops.corners(cell), corner => @point_at(corner))
+}
+
+fn Layout.point_at(self, node: Node) -> Point {
+  Point(@x.coordinate(node.x), @y.coordinate(node.y))
+}

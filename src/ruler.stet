@@ -1,0 +1,40 @@
+// One axis of a layout, which converts between the caller's coordinates and the mesh's ticks.
+
+// A cell's size is kept well inside a float's range, so that a small part of it loses no digits and
+// the corners of any Hex are finite.
+const least_size = 1e-280
+const greatest_size = 1e280
+
+// The origin may be this many cells from zero. Floats that far out are 10^-5 of a cell apart.
+const farthest_origin = 1e11
+
+pub type LayoutError = invalid_size | invalid_origin | too_extreme
+
+LayoutError is Shown {
+  fn text(self) -> Text {
+    match self {
+      :invalid_size => "a cell's size has to be positive and finite"
+      :invalid_origin => "a layout's origin has to be finite"
+      :too_extreme =>
+        "a cell's size has to be from 10^-280 to 10^280, and the origin within 10^11 cells of zero"
+    }
+  }
+}
+
+internal type Ruler { pub readonly origin: F64, tick: F64, ticks_per_cell: Int }
+
+Ruler is Equal
+
+internal fn Ruler.new(origin: F64, size: F64, ticks_per_cell: Int) -> Ruler fails LayoutError {
+  if not (size > 0.0 and size.is_finite()) { fail :invalid_size }
+  if not origin.is_finite() { fail :invalid_origin }
+  if size < least_size or size > greatest_size or origin.abs() > farthest_origin * size {
+    fail :too_extreme
+  }
+
+  Ruler { origin, tick: size / F64(ticks_per_cell), ticks_per_cell }
+}
+
+internal fn Ruler.cell_size(self) -> F64 { @tick * F64(@ticks_per_cell) }
+
+internal fn Ruler.coordinate(self, ticks: i128) -> F64 { @origin + F64(ticks) * @tick }

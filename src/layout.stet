@@ -2,7 +2,7 @@
 
 import arrays
 import ./hex { Hex }
-import ./mesh { Node, Tops }
+import ./mesh { Node, Spot, Tops }
 import ./ruler { LayoutError, Ruler }
 
 pub data Point { x: F64, y: F64 }
@@ -47,6 +47,14 @@ pub fn Layout.center(self, cell: Hex) -> Point { @point_at(@tops.center(cell)) }
 // They aren't measured from the center, since cells that share one would then round it differently.
 pub fn Layout.corners(self, cell: Hex) -> [Point; 6] {
   arrays.map(@tops.corners(cell), corner => @point_at(corner))
+}
+
+// Returns the cell of the plane whose hexagon contains a point, or none if the point is unusable.
+// On an edge or a corner, it takes the greater r, and then the greater q.
+pub fn Layout.cell_under(self, point: Point) -> Hex? { @tops.cell_at(try @spot_at(point)) }
+
+internal fn Layout.spot_at(self, point: Point) -> Spot? {
+  Spot { x: try @x.mark(point.x), y: try @y.mark(point.y) }
 }
 
 fn Layout.point_at(self, node: Node) -> Point {

@@ -64,3 +64,71 @@ test "the farthest cells have finite corners" {
     expect layout.corners(cell).all(corner => corner.x.is_finite() and corner.y.is_finite())
   }
 }
+
+test "a point is in the hexagon that contains it, and a tie goes to the greater r and then q" {
+  expect layout_p().cell_under(Point(1.5, 2.25)) == Hex(0, 0)
+  expect layout_p().cell_under(Point(1.5, 2.75)) == Hex(0, 1)
+  expect layout_p().cell_under(Point(2.0, 0.0)) == Hex(1, 0)
+  expect layout_p().cell_under(Point(-2.0, 0.0)) == Hex(0, 0)
+  expect layout_p().cell_under(Point(-1.0, -3.0)) == Hex(0, 0)
+  expect layout_p().cell_under(Point(0.0, 4.0)) == Hex(0, 1)
+  expect layout_p().cell_under(Point(0.0, -4.0)) == Hex(0, 0)
+  expect layout_f().cell_under(Point(104.0, 50.0)) == Hex(1, 0)
+}
+
+// Whether a point is to the right of each edge or on it, going clockwise. It's exact for whole
+// pixels.
+fn is_inside(corners: [Point; 6], point: Point) -> Bool {
+  every i in 0..6 {
+    (from, to) = (corners[i], corners[(i + 1) % 6])
+    (to.x - from.x) * (point.y - from.y) >= (to.y - from.y) * (point.x - from.x)
+  }
+}
+
+test "every whole pixel is in the cell that its corners say, ties included" {
+  (width, height) = each((4.0, 8.0), (12.0, 12.0), (28.0, 14.0))
+  layout = Layout(each(Tops.all), width, height, Point(3.0, -5.0))
+  middle = each(Hex(0, 0), Hex(-1_000_003, 77))
+  cells = middle.spiral(2).sorted_by(cell => (cell.r, cell.q))
+  center = layout.center(middle)
+  for x in -28..=28 {
+    for y in -14..=14 {
+      if F64(x).abs() > width or F64(y).abs() > height { continue }
+      point = Point(center.x + F64(x), center.y + F64(y))
+      expect layout.cell_under(point)
+        == cells.last_where(cell => is_inside(layout.corners(cell), point))
+    }
+  }
+}
+
+test "a point that's barely off an edge isn't taken for a tie" {
+  expect layout_p().cell_under(Point(2.0 - 1e-15, 0.0)) == Hex(0, 0)
+  expect layout_p().cell_under(Point(1.0, 3.0 - 1e-15)) == Hex(0, 0)
+}
+
+type FarOut = Int where -600_000_000_000 <= it <= 600_000_000_000
+
+test "a cell has its center, and the points just inside its corners" (q: FarOut, r: FarOut) {
+  cell = Hex(q, r)
+  for layout in all_layouts() {
+    center = layout.center(cell)
+    expect layout.cell_under(center) == cell
+    for Point { x, y } in layout.corners(cell) {
+      inside = Point(x + (center.x - x) / 100.0, y + (center.y - y) / 100.0)
+      expect layout.cell_under(inside) == cell
+    }
+  }
+}
+
+test "a point is usable if it's finite and within 10^12 cells of the origin" {
+  for point in points([(F64.nan(), 0.0), (0.0, F64.infinity()), (1e300, 0.0)]) {
+    expect layout_p().cell_under(point) is none
+  }
+
+  expect layout_p().cell_under(Point(4e9, 0.0)) == Hex(1_000_000_000, 0)
+  layout = Layout(each(Tops.all), 4.0, 8.0, Point(100.0, 50.0))
+  sign = each(-1.0, 1.0)
+  expect layout.cell_under(Point(100.0 + sign * 4e12, 50.0 + sign * 8e12)) is not none
+  expect layout.cell_under(Point(100.0 + sign * (4e12 + 1.0), 50.0)) is none
+  expect layout.cell_under(Point(100.0, 50.0 + sign * (8e12 + 1.0))) is none
+}

@@ -11,6 +11,14 @@ pub type Tops = pointed | flat
 // A center or a corner. It's in i128, so that any Hex has them.
 internal data Node { x: i128, y: i128 }
 
+// Any other place is measured in grains, of which a tick has this many.
+internal const grains = 1 << 52
+
+// A number of grains, which is within 2^42 ticks of the origin.
+internal type Mark = i128 where -(1 << 94) <= it <= 1 << 94
+
+internal data Spot { x: Mark, y: Mark }
+
 // Returns a cell's width and height.
 internal fn Tops.ticks(self) -> (Int, Int) {
   if self is :pointed { (2, 4) } else { (4, 2) }
@@ -33,4 +41,29 @@ internal fn Tops.corners(self, cell: Hex) -> [Node; 6] {
   }
 
   arrays.map(offsets, ((x, y)) => Node { x: center.x + x, y: center.y + y })
+}
+
+// Returns the cell that contains a spot. A tie goes to the greater r, and then the greater q.
+internal fn Tops.cell_at(self, spot: Spot) -> Hex {
+  // The spot is between the centers of two rows, and in the nearest cell of one of them.
+  Spot { x, y } = @swapped_spot(spot)
+  r = Int(y.floor_div(grains)).floor_div(3)
+  upper = Hex(nearest_in_row(r, x), r)
+  lower = Hex(nearest_in_row(r + 1, x), r + 1)
+  center = Tops.pointed.center(upper)
+  past_edge = (x - center.x * grains).abs() + (y - center.y * grains) - 2 * grains
+  wins_tie = self is :pointed or lower.q >= upper.q
+  @swapped(if past_edge > 0 or (past_edge == 0 and wins_tie) { lower } else { upper })
+}
+
+// Returns the q of the pointed cell in a row that's nearest to x, or the greater of two.
+fn nearest_in_row(r: Int, x: Mark) -> Int { (Int(x.floor_div(grains)) - r + 1).floor_div(2) }
+
+// Flat cells are pointed ones with q and r swapped, and x and y too. These convert either way.
+fn Tops.swapped(self, cell: Hex) -> Hex {
+  if self is :flat { cell.mirrored(:s) } else { cell }
+}
+
+fn Tops.swapped_spot(self, spot: Spot) -> Spot {
+  if self is :flat { Spot { x: spot.y, y: spot.x } } else { spot }
 }

@@ -1,5 +1,7 @@
 // One axis of a layout, which converts between the caller's coordinates and the mesh's ticks.
 
+import ./mesh { Mark, grains }
+
 // A cell's size is kept well inside a float's range, so that a small part of it loses no digits and
 // the corners of any Hex are finite.
 const least_size = 1e-280
@@ -7,6 +9,10 @@ const greatest_size = 1e280
 
 // The origin may be this many cells from zero. Floats that far out are 10^-5 of a cell apart.
 const farthest_origin = 1e11
+
+// A point may be this many cells from the origin, where it's still placed to a thousandth of a
+// cell.
+const farthest_point = 1e12
 
 pub type LayoutError = invalid_size | invalid_origin | too_extreme
 
@@ -38,3 +44,22 @@ internal fn Ruler.new(origin: F64, size: F64, ticks_per_cell: Int) -> Ruler fail
 internal fn Ruler.cell_size(self) -> F64 { @tick * F64(@ticks_per_cell) }
 
 internal fn Ruler.coordinate(self, ticks: i128) -> F64 { @origin + F64(ticks) * @tick }
+
+// Returns none if the coordinate isn't finite, or is too far out.
+internal fn Ruler.mark(self, coordinate: F64) -> Mark? {
+  length = coordinate - @origin
+  ticks = length / @tick
+  if not (ticks.abs() <= farthest_point * F64(@ticks_per_cell)) { return none }
+  whole = ticks.floor().to_int() else panic("{ticks} is within the limit")
+  i128(whole) * grains + @grains_past(whole, length)
+}
+
+// Returns how far a length goes past a whole number of ticks. Dividing just the last two ticks
+// makes a third round the same way in every cell, so a whole pixel that's on a slanted edge stays
+// on it.
+fn Ruler.grains_past(self, whole: Int, length: F64) -> Int {
+  from_one_to_two = (length - F64(whole - 1) * @tick) / @tick
+
+  // Rounding may leave that just outside its range.
+  (from_one_to_two * F64(grains)).to_int_clamped(grains, 2 * grains) - grains
+}

@@ -1,11 +1,12 @@
 // The outline of a map: which cells it has, and which slot each of them is stored in.
 
-part line_lemmas, nearby, wrapping
+part line_lemmas, nearby, placing, wrapping
 
 import ./hex {
   Bearing, Direction, Hex, only_the_ends_are_passed_there, is_line, lists_once_if, passes, reach,
   steps_between,
 }
+import ./layout { Layout, Point }
 import ./rows { Row, Rows, ShapeError, check_size, checked_count, is_in_range }
 import ./seams { Seams, Wrap, WrapError, can_join, is_within }
 import ./stagger { Stagger }

@@ -34,6 +34,7 @@ pub type Offset = region.Offset
 pub type Unwritten = grid.Unwritten
 
 pub type Point = layout.Point
+pub type Bounds = layout.Bounds
 pub type Layout = layout.Layout
 pub type Tops = mesh.Tops
 pub type LayoutError = ruler.LayoutError

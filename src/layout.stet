@@ -13,6 +13,19 @@ Point is Shown {
 
 pub fn Point.new(x: F64, y: F64) -> Point { Point { x, y } }
 
+// A box, by its least x and y and its greatest. Its border is part of it.
+pub data Bounds { least: Point, greatest: Point }
+
+pub fn Bounds.new(least: Point, greatest: Point) -> Bounds { Bounds { least, greatest } }
+
+// Returns the smallest box around this one and a point.
+internal fn Bounds.including(self, point: Point) -> Bounds {
+  Bounds {
+    least: Point(min(@least.x, point.x), min(@least.y, point.y)),
+    greatest: Point(max(@greatest.x, point.x), max(@greatest.y, point.y)),
+  }
+}
+
 pub type Layout { pub readonly tops: Tops, x: Ruler, y: Ruler }
 
 Layout is Equal

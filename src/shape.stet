@@ -6,7 +6,7 @@ import ./hex {
   Bearing, Direction, Hex, only_the_ends_are_passed_there, is_line, lists_once_if, passes, reach,
   steps_between,
 }
-import ./layout { Layout, Point }
+import ./layout { Bounds, Layout, Point }
 import ./rows { Row, Rows, ShapeError, check_size, checked_count, is_in_range }
 import ./seams { Seams, Wrap, WrapError, can_join, is_within }
 import ./stagger { Stagger }

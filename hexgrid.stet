@@ -38,3 +38,4 @@ pub type Bounds = layout.Bounds
 pub type Layout = layout.Layout
 pub type Tops = mesh.Tops
 pub type LayoutError = ruler.LayoutError
+pub type Unbinned = grid.Unbinned

@@ -1,6 +1,9 @@
 // A value for each cell of a shape, in one flat list.
 
+part binning
+
 import ./hex { Hex }
+import ./layout { Layout, Point }
 import ./region { Offset, Region }
 import ./shape { OffMap, Shape }
 

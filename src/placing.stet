@@ -8,6 +8,13 @@ pub fn Shape.cell_under(self, layout: Layout, point: Point) -> Hex? {
   @locate(try layout.cell_under(point))
 }
 
+// Makes a grid that holds the number of points in each cell.
+pub fn Shape.counts(self, layout: Layout, points: [Point]) -> (Grid<Int>, Unbinned) {
+  var counts = Grid.filled(self, 0)
+  unbinned = counts.bin(layout, points, point => point, (edit count, _) => count += 1)
+  (counts, unbinned)
+}
+
 // Returns the smallest box around the corners of the map's cells, or none if it has no cells.
 pub fn Shape.bounds(self, layout: Layout) -> Bounds? {
   first = layout.center(try @cell_at(0))

@@ -2,6 +2,7 @@
 
 part line_lemmas, nearby, placing, wrapping
 
+import ./grid { Grid, Unbinned }
 import ./hex {
   Bearing, Direction, Hex, only_the_ends_are_passed_there, is_line, lists_once_if, passes, reach,
   steps_between,

@@ -2,6 +2,7 @@
 
 pub module
 
+import ./src/cover
 import ./src/grid
 import ./src/hex
 import ./src/layout
@@ -39,3 +40,4 @@ pub type Layout = layout.Layout
 pub type Tops = mesh.Tops
 pub type LayoutError = ruler.LayoutError
 pub type Unbinned = grid.Unbinned
+pub type BoxError = cover.BoxError

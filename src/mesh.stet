@@ -64,6 +64,6 @@ fn Tops.swapped(self, cell: Hex) -> Hex {
   if self is :flat { cell.mirrored(:s) } else { cell }
 }
 
-fn Tops.swapped_spot(self, spot: Spot) -> Spot {
+internal fn Tops.swapped_spot(self, spot: Spot) -> Spot {
   if self is :flat { Spot { x: spot.y, y: spot.x } } else { spot }
 }

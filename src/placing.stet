@@ -1,6 +1,14 @@
-// A map in a layout: which of its cells a point is in, and the box around it.
+// A map in a layout: which of its cells a point is in, the box around it, and the map around a box.
 
 part of shape
+
+// Has the cells that touch a box, so every point of the box is on the map.
+pub fn Shape.covering(layout: Layout, box: Bounds) -> Shape fails BoxError | ShapeError {
+  least = layout.spot_at(box.least) else fail BoxError.unusable_corner
+  greatest = layout.spot_at(box.greatest) else fail BoxError.unusable_corner
+  if box.least.x > box.greatest.x or box.least.y > box.greatest.y { fail BoxError.reversed }
+  Shape { rows: rows_touching(layout.tops, least, greatest), is_by_columns: layout.tops is :flat }
+}
 
 // Returns the map's own name for the cell under a point, or none if the point is off the map or is
 // unusable. A tie is settled on the plane, so it may go to a cell that's off the map.

@@ -2,6 +2,7 @@
 
 part line_lemmas, nearby, placing, wrapping
 
+import ./cover { BoxError, rows_touching }
 import ./grid { Grid, Unbinned }
 import ./hex {
   Bearing, Direction, Hex, only_the_ends_are_passed_there, is_line, lists_once_if, passes, reach,
@@ -143,7 +144,8 @@ pub fn Shape.locate(self, cell: Hex) -> Hex? {
 }
 
 // Returns a cell's position in a flat list, in constant time, or none if it's off the map. Slots go
-// row by row, except that they go column by column in a rectangle of staggered columns.
+// row by row, except that they go column by column in a rectangle of staggered columns, or in a
+// cover with flat tops.
 pub fn Shape.slot_of(self, cell: Hex) -> Size? {
   claim never panics
   claim if result is some(slot) { slot < @size() }

@@ -1,0 +1,53 @@
+// Finds the cells that touch a box, a row at a time. With flat tops, those rows are the columns.
+
+import ./mesh { Spot, Tops, grains }
+import ./rows { Row, Rows, ShapeError, check_size }
+
+pub type BoxError = reversed | unusable_corner
+
+BoxError is Shown {
+  fn text(self) -> Text {
+    match self {
+      :reversed => "a box's least x or y is above its greatest"
+      :unusable_corner => "a box's corner isn't finite, or is too far out to place accurately"
+    }
+  }
+}
+
+// A box, in the frame where the tops are pointed.
+data Frame { least: Spot, greatest: Spot }
+
+internal fn rows_touching(tops: Tops, least: Spot, greatest: Spot) -> Rows fails ShapeError {
+  frame = Frame { least: tops.swapped_spot(least), greatest: tops.swapped_spot(greatest) }
+  var top = -Int((2 * grains - frame.least.y).floor_div(3 * grains))
+  var bottom = Int((frame.greatest.y + 2 * grains).floor_div(3 * grains))
+
+  // A narrow box may fit between the points of the first row, or of the last.
+  if frame.row(top).length == 0 { top += 1 }
+  if frame.row(bottom).length == 0 { bottom -= 1 }
+
+  check_size(frame.count_cells(top, bottom))
+  Rows(top, bottom - top + 1, r => frame.row(r))
+}
+
+// Returns the cells that touch the box, in a row that reaches its height.
+fn Frame.row(self, r: Int) -> Row {
+  // The cells are widest where the box comes nearest to their centers.
+  y = 3 * i128(r) * grains
+  gap = max(@least.y - y, y - @greatest.y)
+  half_width = min(grains, 2 * grains - gap)
+  first = -Int((i128(r) * grains + half_width - @least.x).floor_div(2 * grains))
+  last = Int((@greatest.x + half_width - i128(r) * grains).floor_div(2 * grains))
+  Row { start: first, length: last - first + 1 }
+}
+
+// Counts without visiting each row, since those between the top and the bottom have two lengths,
+// in turn.
+fn Frame.count_cells(self, top: Int, bottom: Int) -> i128 {
+  if top == bottom { return @row(top).length }
+  between = i128(bottom - top - 1)
+  @row(top).length
+    + (between + 1) / 2 * @row(top + 1).length
+    + between / 2 * @row(top + 2).length
+    + @row(bottom).length
+}

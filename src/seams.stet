@@ -7,6 +7,7 @@ import ./hex { Hex, reach }
 import ./honeycomb { Honeycomb, is_hexagon }
 import ./periods { Laps, Periods }
 import ./rows { Coordinate, Rows, limit }
+import ./tiling { Tiling }
 
 // Says which edges of a map are joined.
 pub type Wrap = left_right | top_bottom | all_edges
@@ -118,6 +119,29 @@ fn Straight.fold(self, rows: Rows, cell: Hex) -> Hex? {
   )
 
   Hex(span.start + Int(along), rows.top + Int(index))
+}
+
+internal fn Seams.tiling(self, rows: Rows) -> Tiling {
+  match self {
+    :open => Tiling {}
+    :straight(Straight { width, shift }) => Tiling {
+      width: width.map(cells => Int(cells)),
+      down: shift.map(q => Hex(q, rows.spans.size)),
+      farthest: if width is some(cells) and shift is not none {
+        cells + rows.spans.size
+      } else {
+        none
+      },
+    }
+
+    // A row of the plane passes every cell of a hexagon before it repeats, so the hexagon is a
+    // tiling of one row. Its two periods add up to `down`.
+    :hexagonal(Honeycomb { radius, .. }) => Tiling {
+      width: rows.size,
+      down: Hex(3 * radius + 1, 1),
+      farthest: radius,
+    }
+  }
 }
 
 // Returns the shortest offset that leads to the same place as one between two cells of the rows. A

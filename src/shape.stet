@@ -12,6 +12,7 @@ import ./layout { Bounds, Layout, Point }
 import ./rows { Row, Rows, ShapeError, check_size, checked_count, is_in_range }
 import ./seams { Seams, Wrap, WrapError, can_join, is_within }
 import ./stagger { Stagger }
+import ./tiling { Tiling }
 
 // A rectangle of staggered columns is one of staggered rows with q and r swapped, so it's kept that
 // way. The swap is a mirror, which leaves distances and neighbors as they were.
@@ -216,8 +217,11 @@ pub fn Shape.neighbors(self, cell: Hex) -> List<Hex> {
   cells
 }
 
+// Says how the rows repeat, in their own coordinates.
+internal fn Shape.tiling(self) -> Tiling { @seams.tiling(@rows) }
+
 // Converts between the caller's coordinates and those of the rows, in either direction.
-fn Shape.swapped(self, cell: Hex) -> Hex {
+internal fn Shape.swapped(self, cell: Hex) -> Hex {
   if @is_by_columns { cell.mirrored(:s) } else { cell }
 }
 

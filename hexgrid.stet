@@ -2,6 +2,7 @@
 
 pub module
 
+import ./src/circle
 import ./src/cover
 import ./src/grid
 import ./src/hex
@@ -41,3 +42,4 @@ pub type Tops = mesh.Tops
 pub type LayoutError = ruler.LayoutError
 pub type Unbinned = grid.Unbinned
 pub type BoxError = cover.BoxError
+pub type CircleError = circle.CircleError

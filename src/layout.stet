@@ -70,6 +70,19 @@ internal fn Layout.spot_at(self, point: Point) -> Spot? {
   Spot { x: try @x.mark(point.x), y: try @y.mark(point.y) }
 }
 
+// Returns the direction in which an offset is drawn, with a length of 1.
+internal fn Layout.heading(self, offset: Hex) -> Point {
+  node = @tops.center(offset)
+  (x, y) = (@x.length(node.x), @y.length(node.y))
+  length = x.hypot(y)
+  Point(x / length, y / length)
+}
+
+// Returns the mirror image that has x and y swapped, and q and r too.
+internal fn Layout.swapped(self) -> Layout {
+  Layout { tops: if @tops is :flat { :pointed } else { :flat }, x: @y, y: @x }
+}
+
 fn Layout.point_at(self, node: Node) -> Point {
   Point(@x.coordinate(node.x), @y.coordinate(node.y))
 }

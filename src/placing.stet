@@ -1,4 +1,4 @@
-// A map in a layout: which of its cells a point is in, the box around it, and the map around a box.
+// A map in a layout: the cells at and near a point, the box around a map, and the map around a box.
 
 part of shape
 
@@ -39,4 +39,33 @@ pub fn Shape.bounds(self, layout: Layout) -> Bounds? {
   }
 
   bounds
+}
+
+// Returns the map's cells whose centers are at most `distance` from a point, by the shortest way
+// around if it wraps. They're in the order of their slots. The point may be off the map.
+pub fn Shape.circle(self, layout: Layout, center: Point, distance: F64) -> List<Hex>
+    fails CircleError {
+  middle = layout.cell_under(center) else fail :unusable_point
+  if distance.is_nan() { fail :nan_distance }
+  if distance < 0.0 { return [] }
+
+  drawn = Circle { layout, center, radius: distance, middle }
+  circle = if @is_by_columns { drawn.swapped() } else { drawn }
+  tiling = @tiling()
+  if circle.is_everywhere(tiling) { return @cells() }
+  @cells_in(tiling.merge(circle.runs(@rows, tiling)))
+}
+
+// Returns the map's own name for each cell of the runs, once and in the order of the slots.
+fn Shape.cells_in(self, runs: [Run]) -> List<Hex> {
+  var slots = List<Size>()
+  for Run { r, start, end } in runs {
+    for q in start..end {
+      slots.push(@slot_of(@swapped(Hex(q, r))) else panic("a run only has cells of the map"))
+    }
+  }
+
+  slots.sort()
+  slots.dedup()
+  slots.map(slot => @cell_at(slot) else panic("each slot has a cell"))
 }

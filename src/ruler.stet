@@ -43,7 +43,9 @@ internal fn Ruler.new(origin: F64, size: F64, ticks_per_cell: Int) -> Ruler fail
 
 internal fn Ruler.cell_size(self) -> F64 { @tick * F64(@ticks_per_cell) }
 
-internal fn Ruler.coordinate(self, ticks: i128) -> F64 { @origin + F64(ticks) * @tick }
+internal fn Ruler.length(self, ticks: i128) -> F64 { F64(ticks) * @tick }
+
+internal fn Ruler.coordinate(self, ticks: i128) -> F64 { @origin + @length(ticks) }
 
 // Returns none if the coordinate isn't finite, or is too far out.
 internal fn Ruler.mark(self, coordinate: F64) -> Mark? {

@@ -2,6 +2,7 @@
 
 part line_lemmas, nearby, placing, wrapping
 
+import ./circle { Circle, CircleError }
 import ./cover { BoxError, rows_touching }
 import ./grid { Grid, Unbinned }
 import ./hex {
@@ -12,7 +13,7 @@ import ./layout { Bounds, Layout, Point }
 import ./rows { Row, Rows, ShapeError, check_size, checked_count, is_in_range }
 import ./seams { Seams, Wrap, WrapError, can_join, is_within }
 import ./stagger { Stagger }
-import ./tiling { Tiling }
+import ./tiling { Run, Tiling }
 
 // A rectangle of staggered columns is one of staggered rows with q and r swapped, so it's kept that
 // way. The swap is a mirror, which leaves distances and neighbors as they were.

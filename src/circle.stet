@@ -1,0 +1,142 @@
+// Finds the cells of the plane that are in a circle, as a run for each row. On a wrapped map a cell
+// has many copies, and it's enough to look where the nearest ones can be.
+
+import ./hex { Hex }
+import ./layout { Layout, Point }
+import ./rows { Rows }
+import ./tiling { Run, Tiling }
+
+pub type CircleError = unusable_point | nan_distance
+
+CircleError is Shown {
+  fn text(self) -> Text {
+    match self {
+      :unusable_point => "a circle's center isn't finite, or is too far out to place accurately"
+      :nan_distance => "a circle's distance is NaN"
+    }
+  }
+}
+
+// The nearest copy of a cell is less than this many rows from any usable point, and as few cells
+// along them, since a map's own coordinates are within 2^48.
+const farthest_copy = 1 << 51
+
+// `middle` is the cell under the center.
+internal data Circle { layout: Layout, center: Point, radius: F64, middle: Hex }
+
+// Swaps x with y and q with r, which suits a shape that's kept by its columns.
+internal fn Circle.swapped(self) -> Circle {
+  Circle {
+    layout: @layout.swapped(),
+    center: Point(@center.y, @center.x),
+    radius: @radius,
+    middle: @middle.mirrored(:s),
+  }
+}
+
+// Whether it's plain that the circle has a copy of every cell. No step is longer than a cell's
+// width or height, and nor is the way from the center to the middle of its cell.
+internal fn Circle.is_everywhere(self, tiling: Tiling) -> Bool {
+  tiling.farthest is some(steps)
+    and @radius >= F64(steps + 1) * max(@layout.width(), @layout.height())
+}
+
+// Returns runs of the circle's cells, which have a copy of each cell of the map that's in it.
+internal fn Circle.runs(self, rows: Rows, tiling: Tiling) -> List<Run> {
+  reach = @reach(tiling)
+  var top = @middle.r - reach.r, bottom = @middle.r + reach.r
+  if tiling.down is none {
+    top = max(top, rows.top)
+    bottom = min(bottom, rows.top + rows.spans.size - 1)
+  }
+
+  var runs = List<Run>()
+  if tiling.width is not none {
+    for r in top..=bottom {
+      @add_part(edit runs, Run { r, start: @middle.q - reach.q, end: @middle.q + reach.q + 1 })
+    }
+  } else {
+    for r in top..=min(bottom, top + rows.spans.size - 1) {
+      span = rows.spans[(r - rows.top).floor_mod(rows.spans.size)]
+      row = Run { r, start: span.start, end: span.start + span.length }
+      match tiling.down {
+        none => @add_part(edit runs, row)
+        some(down) => @add_copies(edit runs, row, down, (r - rows.top).floor_div(down.r), bottom)
+      }
+    }
+  }
+
+  runs
+}
+
+// Returns how far from `middle` a cell's nearest copy can be in q and in r, if it's in the circle.
+fn Circle.reach(self, tiling: Tiling) -> Hex {
+  if @layout.tops is :flat {
+    return @swapped()
+      .pointed_reach(offset => tiling.repeats_after(offset.mirrored(:s)))
+      .mirrored(:s)
+  }
+
+  @pointed_reach(offset => tiling.repeats_after(offset))
+}
+
+fn Circle.pointed_reach(self, repeats_after: fn(Hex) -> Int?) -> Hex {
+  // With all its edges joined, a map also repeats due east and due south, however it slants. The
+  // nearest copy is within half of each of those laps. Due south is two rows at a time.
+  cells = (@radius / @layout.width()).to_int_clamped(
+    0,
+    (repeats_after(Hex(1, 0)) else (2 * farthest_copy)) / 2,
+  )
+  rows = (@radius / (0.75 * @layout.height())).to_int_clamped(
+    0,
+    repeats_after(Hex(-1, 2)) else farthest_copy,
+  )
+
+  // The extra cells are for the fractions that were dropped, and the center's place in its cell.
+  Hex(cells + rows / 2 + 3, rows + 2)
+}
+
+// Adds what the circle has of a row's copies, down to the row `bottom`. The first is `laps` down.
+fn Circle.add_copies(self, edit runs: List<Run>, row: Run, down: Hex, laps: Int, bottom: Int) {
+  start = row.start + laps * down.q
+  end = row.end + laps * down.q
+  count = (bottom - row.r) / down.r + 1
+
+  // Each cell's nearest copy is between those of the row's two ends.
+  at_start = @steps_to_pass(Hex(start, row.r), down, count)
+  at_end = @steps_to_pass(Hex(end - 1, row.r), down, count)
+  for lap in max(min(at_start, at_end) - 1, 0)..min(max(at_start, at_end) + 1, count) {
+    shift = lap * down.q
+    @add_part(edit runs, Run { r: row.r + lap * down.r, start: start + shift, end: end + shift })
+  }
+}
+
+// Adds the part of a run that's in the circle. Its cells come nearer to the center until they pass
+// it, and then go away, so a binary search on each side finds an end.
+fn Circle.add_part(self, edit runs: List<Run>, run: Run) {
+  Run { r, start, end } = run
+  turn = start + @steps_to_pass(Hex(start, r), Hex(1, 0), end - start)
+  enters = start + (turn - start).partition_point(along => not @has(Hex(start + along, r)))
+  leaves = turn + (end - turn).partition_point(along => @has(Hex(turn + along, r)))
+  if enters < leaves { runs.push(Run { r, start: enters, end: leaves }) }
+}
+
+// Returns how many steps a walk takes to draw level with the center or pass it, up to `most`.
+fn Circle.steps_to_pass(self, from: Hex, step: Hex, most: Int) -> Int {
+  heading = @layout.heading(step)
+  most.partition_point(count => {
+    (x, y) = @offset_to(Hex(from.q + count * step.q, from.r + count * step.r))
+    x * heading.x + y * heading.y < 0.0
+  })
+}
+
+fn Circle.has(self, cell: Hex) -> Bool {
+  (x, y) = @offset_to(cell)
+  x.hypot(y) <= @radius
+}
+
+// This goes by the center that a caller would get, so a circle of no size there has its cell.
+fn Circle.offset_to(self, cell: Hex) -> (F64, F64) {
+  Point { x, y } = @layout.center(cell)
+  (x - @center.x, y - @center.y)
+}

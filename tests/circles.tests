@@ -1,0 +1,129 @@
+// Lists circles, through the package's public names.
+import hexgrid { Hex, Layout, Point, Row, Shape, Stagger, Tops }
+import ../src/sample_layouts { all_layouts, layout_p, map_m, map_w }
+import ../src/samples { Sample, all_samples }
+
+const zero = Point(0.0, 0.0)
+
+test "a circle crosses a joined edge, and lists its cells in the order of their slots" {
+  expect map_m().circle(layout_p(), zero, 7.0) == [Hex(0, 0), Hex(1, 0), Hex(0, 1)]
+  expect map_w().circle(layout_p(), zero, 7.0)
+    == [Hex(0, 0), Hex(1, 0), Hex(2, 0), Hex(0, 1), Hex(2, 1)]
+}
+
+test "a circle's center may be off the map, and its rim is part of it" {
+  expect map_m().circle(layout_p(), Point(-4.0, 0.0), 4.0) == [Hex(0, 0)]
+  expect map_m().circle(layout_p(), Point(-4.0, 0.0), 4.0.nextafter(0.0)).is_empty()
+}
+
+test "a huge circle has each cell of a small map once" {
+  distance = each(1e300, F64.infinity())
+  expect each(map_m(), map_w()).circle(layout_p(), zero, distance) == map_m().cells()
+}
+
+test "a negative distance gives no cells, and NaN or an unusable point is refused" {
+  expect map_w().circle(layout_p(), zero, each(-1e-300, -F64.infinity())).is_empty()
+  expect map_w().circle(layout_p(), zero, -0.0) == [Hex(0, 0)]
+  expect map_w().circle(layout_p(), zero, F64.nan()) fails :nan_distance
+  point = Point(each(F64.nan(), F64.infinity(), 1e300), 0.0)
+  expect map_w().circle(layout_p(), point, each(1.0, -1.0, F64.nan())) fails :unusable_point
+}
+
+test "on any map, no distance gives the cell at a center, and an endless one gives them all" {
+  layout = each(all_layouts())
+  for sample in all_samples() {
+    cell = sample.cells.last() else continue
+    center = layout.center(sample.far_name(cell, 1_000_003))
+    expect sample.shape.circle(layout, center, 0.0) == [cell]
+    expect sample.shape.circle(layout, center, F64.infinity()) == sample.cells
+  }
+}
+
+// The plain version. It measures to each cell from each of many copies, and keeps the least.
+fn Sample.distances(self, layout: Layout, point: Point, laps: Int) -> List<F64> {
+  var shifts: List<Hex> = [Hex(0, 0)]
+  for period in @periods {
+    shifts = shifts.flat_map(shift => List.filled_by(2 * laps + 1, at => {
+      shift.plus(Hex((at - laps) * period.q, (at - laps) * period.r))
+    }))
+  }
+
+  @cells.map(cell => {
+    var least = F64.infinity()
+    for shift in shifts {
+      center = layout.center(cell.plus(shift))
+      least = min(least, (center.x - point.x).hypot(center.y - point.y))
+    }
+
+    least
+  })
+}
+
+// Tries a circle just inside and just outside the distance of each cell.
+fn Sample.expect_circles(self, layout: Layout, point: Point, laps: Int) {
+  distances = @distances(layout, point, laps)
+  for rim in distances {
+    for distance in [rim * (1.0 - 1e-12), rim * (1.0 + 1e-12)] {
+      expect @shape.circle(layout, point, distance) == @cells.filter(
+        cell => distances[@shape.slot_of(cell) else panic("it's the map's")] <= distance
+      )
+    }
+  }
+}
+
+type Thousandths = Int where -6000 <= it <= 6000
+type Stretch = Int where -2 <= it <= 2
+
+test "circles agree with the plain version, however the map wraps" (
+  pick: u8,
+  tops: Tops,
+  stretch: Stretch,
+  x: Thousandths,
+  y: Thousandths,
+) {
+  samples = all_samples()
+  layout = Layout(tops, 2.3.powi(stretch), 1.0, Point(0.1, 0.2))
+  point = Point(F64(x) / 1000.0 * layout.width(), F64(y) / 1000.0)
+  samples[Int(pick) % samples.size].expect_circles(layout, point, 20)
+}
+
+// The nearest copy of a cell may then be many laps away, in the direction that costs almost
+// nothing.
+test "circles agree with the plain version when one axis dwarfs the other" {
+  set_time_limit(120s)
+  (width, height) = each((1.0, 1e-7), (1e-200, 1e200))
+  layout = Layout(each(Tops.all), width, height)
+  for sample in all_samples() {
+    // This is in line with centers both ways, so that the small axis decides some distances.
+    sample.expect_circles(layout, Point(-3.0 * width, 3.0 * height), 24)
+  }
+}
+
+test "a small circle on a huge map is quick" {
+  layout = Layout.regular(each(Tops.all), 1.0)
+  open = each(
+    Shape.hexagon(20_000),
+    Shape.rectangle(1 << 30, 4000),
+    Shape.rectangle(4000, 1 << 30, :odd_columns),
+  )
+  wrapped = open.wrapped(:all_edges)
+  for step in 0..300 {
+    cell = Hex(100 + step, 1000)
+    expect open.circle(layout, layout.center(cell), 3.1).size == 13
+    expect wrapped.circle(layout, layout.center(Hex(step * 1_000_000_007, 0)), 3.1).size == 13
+  }
+}
+
+test "a circle that goes around a long thin map many times is quick" {
+  shape = Shape.rectangle(1 << 40, 2).wrapped(each(:top_bottom, :all_edges))
+  expect shape.circle(Layout(:pointed, 1e6, 1e-6), Point(1e7, 0.0), 1.1e6)
+    == [Hex(9, 0), Hex(10, 0), Hex(11, 0), Hex(9, 1), Hex(10, 1)]
+}
+
+test "a huge circle on a small map is quick, however far apart its cells are" {
+  far = 1 << 47
+  islands = Shape.of_rows([0, far, -far, -2].map(start => Row { start, length: 1 }))
+  shape = each(islands, islands.wrapped(:top_bottom))
+  expect shape.circle(layout_p(), zero, 3.9 * F64(far)) == [Hex(0, 0), Hex(-2, 3)]
+  expect shape.circle(layout_p(), zero, 4.1 * F64(far)) == shape.cells()
+}

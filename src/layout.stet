@@ -1,7 +1,7 @@
 // Where the cells are drawn, in floating-point coordinates whose y grows downward.
 
 import arrays
-import ./hex { Hex }
+import ./hex { Direction, Hex, steps_between }
 import ./mesh { Node, Spot, Tops }
 import ./ruler { LayoutError, Ruler }
 
@@ -27,6 +27,7 @@ internal fn Bounds.including(self, point: Point) -> Bounds {
 }
 
 pub type Layout { pub readonly tops: Tops, x: Ruler, y: Ruler }
+  claim (@x.ticks_per_cell, @y.ticks_per_cell) == @tops.ticks()
 
 Layout is Equal
 
@@ -48,9 +49,9 @@ pub fn Layout.regular(tops: Tops, side: F64, origin: Point = Point(0.0, 0.0)) ->
   }
 }
 
-pub fn Layout.width(self) -> F64 { @x.cell_size() }
+pub fn Layout.width(self) -> F64 { @x.cell_size }
 
-pub fn Layout.height(self) -> F64 { @y.cell_size() }
+pub fn Layout.height(self) -> F64 { @y.cell_size }
 
 pub fn Layout.origin(self) -> Point { Point(@x.origin, @y.origin) }
 
@@ -64,7 +65,11 @@ pub fn Layout.corners(self, cell: Hex) -> [Point; 6] {
 
 // Returns the cell of the plane whose hexagon contains a point, or none if the point is unusable.
 // On an edge or a corner, it takes the greater r, and then the greater q.
-pub fn Layout.cell_under(self, point: Point) -> Hex? { @tops.cell_at(try @spot_at(point)) }
+pub fn Layout.cell_under(self, point: Point) -> Hex? {
+  claim never panics
+
+  @tops.cell_at(try @spot_at(point))
+}
 
 internal fn Layout.spot_at(self, point: Point) -> Spot? {
   Spot { x: try @x.mark(point.x), y: try @y.mark(point.y) }
@@ -85,4 +90,24 @@ internal fn Layout.swapped(self) -> Layout {
 
 fn Layout.point_at(self, node: Node) -> Point {
   Point(@x.coordinate(node.x), @y.coordinate(node.y))
+}
+
+pub proof fn neighbors_share_two_corners_exactly(layout: Layout, cell: Hex, direction: Direction) {
+  // The edge that faces a direction starts at this corner, and the neighbor has it in reverse.
+  spec first = Int(direction) + if layout.tops is :pointed { 1 } else { 0 }
+  spec mine = layout.corners(cell)
+  spec theirs = layout.corners(cell.step(direction))
+
+  claim identical(mine[first % 6], theirs[(first + 4) % 6])
+  claim identical(mine[(first + 1) % 6], theirs[(first + 3) % 6])
+}
+
+pub proof fn a_center_lies_in_its_cell(layout: Layout, cell: Hex) {
+  require 1e-30 <= layout.width() <= 1e30, 1e-30 <= layout.height() <= 1e30
+  require steps_between(Hex(0, 0), cell) < 1_000_000_000_000
+
+  claim layout.cell_under(layout.center(cell)) == cell
+
+  layout.x.finds_a_tick_again(Int(layout.tops.center(cell).x))
+  layout.y.finds_a_tick_again(Int(layout.tops.center(cell).y))
 }

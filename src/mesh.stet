@@ -19,8 +19,10 @@ internal type Mark = i128 where -(1 << 94) <= it <= 1 << 94
 
 internal data Spot { x: Mark, y: Mark }
 
+internal type Ticks = Int where it == 2 or it == 4
+
 // Returns a cell's width and height.
-internal fn Tops.ticks(self) -> (Int, Int) {
+internal fn Tops.ticks(self) -> (Ticks, Ticks) {
   if self is :pointed { (2, 4) } else { (4, 2) }
 }
 
@@ -45,6 +47,12 @@ internal fn Tops.corners(self, cell: Hex) -> [Node; 6] {
 
 // Returns the cell that contains a spot. A tie goes to the greater r, and then the greater q.
 internal fn Tops.cell_at(self, spot: Spot) -> Hex {
+  claim never panics
+  claim @contains(result, spot)
+  claim every other: Hex {
+    if @contains(other, spot) { (other.r, other.q) <= (result.r, result.q) }
+  }
+
   // The spot is between the centers of two rows, and in the nearest cell of one of them.
   Spot { x, y } = @swapped_spot(spot)
   r = Int(y.floor_div(grains)).floor_div(3)
@@ -66,4 +74,30 @@ fn Tops.swapped(self, cell: Hex) -> Hex {
 
 internal fn Tops.swapped_spot(self, spot: Spot) -> Spot {
   if self is :flat { Spot { x: spot.y, y: spot.x } } else { spot }
+}
+
+// Whether a spot is inside a cell's hexagon or on its edge.
+internal spec fn Tops.contains(self, cell: Hex, spot: Spot) -> Bool {
+  x = (spot.x - @center(cell).x * grains).abs()
+  y = (spot.y - @center(cell).y * grains).abs()
+  x + y <= 2 * grains and if self is :pointed { x <= grains } else { y <= grains }
+}
+
+// That hexagon is the one that's drawn: what's on the right of each edge, going clockwise.
+internal proof fn a_cell_contains_what_its_corners_enclose(tops: Tops, cell: Hex, spot: Spot) {
+  spec corners = tops.corners(cell)
+
+  claim tops.contains(cell, spot)
+      == (is_right_of(corners[0], corners[1], spot)
+        and is_right_of(corners[1], corners[2], spot)
+        and is_right_of(corners[2], corners[3], spot)
+        and is_right_of(corners[3], corners[4], spot)
+        and is_right_of(corners[4], corners[5], spot)
+        and is_right_of(corners[5], corners[0], spot)) by {
+    cases tops
+  }
+}
+
+spec fn is_right_of(from: Node, to: Node, spot: Spot) -> Bool {
+  (to.x - from.x) * (spot.y - from.y * grains) >= (to.y - from.y) * (spot.x - from.x * grains)
 }

@@ -1,6 +1,8 @@
 // One axis of a layout, which converts between the caller's coordinates and the mesh's ticks.
 
-import ./mesh { Mark, grains }
+part ruler_lemmas
+
+import ./mesh { Mark, Ticks, grains }
 
 // A cell's size is kept well inside a float's range, so that a small part of it loses no digits and
 // the corners of any Hex are finite.
@@ -27,21 +29,29 @@ LayoutError is Shown {
   }
 }
 
-internal type Ruler { pub readonly origin: F64, tick: F64, ticks_per_cell: Int }
+internal type Ruler {
+  pub readonly origin: F64,
+  pub readonly cell_size: F64,
+  pub readonly ticks_per_cell: Ticks,
+  tick: F64,
+}
+  claim least_size <= @cell_size <= greatest_size
+    and identical(@tick, @cell_size / F64(@ticks_per_cell))
+  claim 1e-281 <= @tick <= 1e280
+  claim @origin.is_finite() and @origin.abs() <= farthest_origin * @cell_size
 
 Ruler is Equal
 
-internal fn Ruler.new(origin: F64, size: F64, ticks_per_cell: Int) -> Ruler fails LayoutError {
+internal fn Ruler.new(origin: F64, size: F64, ticks_per_cell: Ticks) -> Ruler fails LayoutError {
   if not (size > 0.0 and size.is_finite()) { fail :invalid_size }
   if not origin.is_finite() { fail :invalid_origin }
   if size < least_size or size > greatest_size or origin.abs() > farthest_origin * size {
     fail :too_extreme
   }
 
-  Ruler { origin, tick: size / F64(ticks_per_cell), ticks_per_cell }
+  proof a_tick_is_in_range(size, ticks_per_cell)
+  Ruler { origin, cell_size: size, ticks_per_cell, tick: size / F64(ticks_per_cell) }
 }
-
-internal fn Ruler.cell_size(self) -> F64 { @tick * F64(@ticks_per_cell) }
 
 internal fn Ruler.length(self, ticks: i128) -> F64 { F64(ticks) * @tick }
 
@@ -49,6 +59,8 @@ internal fn Ruler.coordinate(self, ticks: i128) -> F64 { @origin + @length(ticks
 
 // Returns none if the coordinate isn't finite, or is too far out.
 internal fn Ruler.mark(self, coordinate: F64) -> Mark? {
+  claim never panics
+
   length = coordinate - @origin
   ticks = length / @tick
   if not (ticks.abs() <= farthest_point * F64(@ticks_per_cell)) { return none }

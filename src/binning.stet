@@ -15,6 +15,11 @@ pub fn Grid.bin<T: Owned, Item, E>(
   point_of: fn(Item) -> Point,
   add: fn(edit T, Item) fails E,
 ) -> Unbinned fails E {
+  claim @shape == old @shape
+  claim if succeeds {
+    result.reports(@shape, layout, items.map(item => point_of(item)))
+  }
+
   var unbinned = Unbinned {}
   for position, item in items {
     match layout.cell_under(point_of(item)) {
@@ -27,4 +32,13 @@ pub fn Grid.bin<T: Owned, Item, E>(
   }
 
   unbinned
+}
+
+// Whether these are the positions of just the points that have no cell, in order and by their
+// reason.
+pub spec fn Unbinned.reports(self, shape: Shape, layout: Layout, points: [Point]) -> Bool {
+  positions = range_list(0, points.size)
+  @unusable == positions.filter(at => layout.cell_under(points[at]) is none)
+    and @outside
+      == positions.filter(at => layout.cell_under(points[at]) is some(cell) and not shape.has(cell))
 }

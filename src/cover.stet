@@ -1,5 +1,6 @@
 // Finds the cells that touch a box, a row at a time. With flat tops, those rows are the columns.
 
+import ./hex { Hex }
 import ./mesh { Spot, Tops, grains }
 import ./rows { Row, Rows, ShapeError, check_size }
 
@@ -15,9 +16,17 @@ BoxError is Shown {
 }
 
 // A box, in the frame where the tops are pointed.
-data Frame { least: Spot, greatest: Spot }
+data Frame { least: Spot, greatest: Spot } where least.x <= greatest.x and least.y <= greatest.y
 
 internal fn rows_touching(tops: Tops, least: Spot, greatest: Spot) -> Rows fails ShapeError {
+  proved require least.x <= greatest.x, least.y <= greatest.y
+
+  claim if succeeds {
+    every cell: Hex {
+      result.holds(tops.swapped(cell)) == touches(tops, cell, least, greatest)
+    }
+  }
+
   frame = Frame { least: tops.swapped_spot(least), greatest: tops.swapped_spot(greatest) }
   var top = -Int((2 * grains - frame.least.y).floor_div(3 * grains))
   var bottom = Int((frame.greatest.y + 2 * grains).floor_div(3 * grains))
@@ -32,6 +41,14 @@ internal fn rows_touching(tops: Tops, least: Spot, greatest: Spot) -> Rows fails
 
 // Returns the cells that touch the box, in a row that reaches its height.
 fn Frame.row(self, r: Int) -> Row {
+  claim if @least.y - 2 * grains <= 3 * r * grains <= @greatest.y + 2 * grains {
+    every cell: Hex {
+      if cell.r == r {
+        (0 <= cell.q - result.start < result.length) == touches(:pointed, cell, @least, @greatest)
+      }
+    }
+  }
+
   // The cells are widest where the box comes nearest to their centers.
   y = 3 * i128(r) * grains
   gap = max(@least.y - y, y - @greatest.y)
@@ -50,4 +67,13 @@ fn Frame.count_cells(self, top: Int, bottom: Int) -> i128 {
     + (between + 1) / 2 * @row(top + 1).length
     + between / 2 * @row(top + 2).length
     + @row(bottom).length
+}
+
+// Whether a cell contains the spot of a box that's nearest to its center.
+internal spec fn touches(tops: Tops, cell: Hex, least: Spot, greatest: Spot) -> Bool {
+  center = tops.center(cell)
+  tops.contains(cell, Spot {
+    x: max(least.x, min(center.x * grains, greatest.x)),
+    y: max(least.y, min(center.y * grains, greatest.y)),
+  })
 }

@@ -92,6 +92,24 @@ fn Layout.point_at(self, node: Node) -> Point {
   Point(@x.coordinate(node.x), @y.coordinate(node.y))
 }
 
+// Whether a point is inside a box or on its border.
+pub spec fn Bounds.has(self, point: Point) -> Bool {
+  @least.x <= point.x <= @greatest.x and @least.y <= point.y <= @greatest.y
+}
+
+internal proof fn Layout.keeps_in_box(self, box: Bounds, point: Point) {
+  require box.has(point)
+
+  claim if @spot_at(box.least) is some(least) and @spot_at(box.greatest) is some(greatest) {
+    @spot_at(point) is some(spot)
+      and least.x <= spot.x <= greatest.x
+      and least.y <= spot.y <= greatest.y
+  }
+
+  @x.keeps_order(box.least.x, point.x, box.greatest.x)
+  @y.keeps_order(box.least.y, point.y, box.greatest.y)
+}
+
 pub proof fn neighbors_share_two_corners_exactly(layout: Layout, cell: Hex, direction: Direction) {
   // The edge that faces a direction starts at this corner, and the neighbor has it in reverse.
   spec first = Int(direction) + if layout.tops is :pointed { 1 } else { 0 }

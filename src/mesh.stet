@@ -68,7 +68,7 @@ internal fn Tops.cell_at(self, spot: Spot) -> Hex {
 fn nearest_in_row(r: Int, x: Mark) -> Int { (Int(x.floor_div(grains)) - r + 1).floor_div(2) }
 
 // Flat cells are pointed ones with q and r swapped, and x and y too. These convert either way.
-fn Tops.swapped(self, cell: Hex) -> Hex {
+internal fn Tops.swapped(self, cell: Hex) -> Hex {
   if self is :flat { cell.mirrored(:s) } else { cell }
 }
 

@@ -4,9 +4,31 @@ part of shape
 
 // Has the cells that touch a box, so every point of the box is on the map.
 pub fn Shape.covering(layout: Layout, box: Bounds) -> Shape fails BoxError | ShapeError {
+  claim (fails BoxError)
+    == not (layout.cell_under(box.least) is not none
+      and layout.cell_under(box.greatest) is not none
+      and box.has(box.least))
+  claim if succeeds { not result.is_wrapped() }
+  claim if succeeds {
+    every point: Point {
+      if box.has(point) { result.cell_under(layout, point) is not none }
+    }
+  } by {
+    layout.keeps_in_box(box, point)
+  }
+
+  claim if succeeds {
+    layout.spot_at(box.least) is some(least)
+      and layout.spot_at(box.greatest) is some(greatest)
+      and every cell: Hex {
+        result.owns(cell) == touches(layout.tops, cell, least, greatest)
+      }
+  }
+
   least = layout.spot_at(box.least) else fail BoxError.unusable_corner
   greatest = layout.spot_at(box.greatest) else fail BoxError.unusable_corner
   if box.least.x > box.greatest.x or box.least.y > box.greatest.y { fail BoxError.reversed }
+  proof layout.keeps_in_box(box, box.least)
   Shape { rows: rows_touching(layout.tops, least, greatest), is_by_columns: layout.tops is :flat }
 }
 
@@ -18,6 +40,14 @@ pub fn Shape.cell_under(self, layout: Layout, point: Point) -> Hex? {
 
 // Makes a grid that holds the number of points in each cell.
 pub fn Shape.counts(self, layout: Layout, points: [Point]) -> (Grid<Int>, Unbinned) {
+  claim result.0.shape == self
+  claim every slot, count in result.0.values() {
+    count == points.count(point => @slot_under(layout, point) == slot)
+  }
+
+  claim result.0.values().sum() + result.1.outside.size + result.1.unusable.size == points.size
+  claim result.1.reports(self, layout, points)
+
   var counts = Grid.filled(self, 0)
   unbinned = counts.bin(layout, points, point => point, (edit count, _) => count += 1)
   (counts, unbinned)
@@ -45,6 +75,11 @@ pub fn Shape.bounds(self, layout: Layout) -> Bounds? {
 // around if it wraps. They're in the order of their slots. The point may be off the map.
 pub fn Shape.circle(self, layout: Layout, center: Point, distance: F64) -> List<Hex>
     fails CircleError {
+  claim succeeds == (layout.cell_under(center) is not none and not distance.is_nan())
+  claim if succeeds {
+    @is_in_slot_order(result) and (distance >= 0.0 or result.is_empty())
+  }
+
   middle = layout.cell_under(center) else fail :unusable_point
   if distance.is_nan() { fail :nan_distance }
   if distance < 0.0 { return [] }
@@ -58,6 +93,8 @@ pub fn Shape.circle(self, layout: Layout, center: Point, distance: F64) -> List<
 
 // Returns the map's own name for each cell of the runs, once and in the order of the slots.
 fn Shape.cells_in(self, runs: [Run]) -> List<Hex> {
+  claim @is_in_slot_order(result)
+
   var slots = List<Size>()
   for Run { r, start, end } in runs {
     for q in start..end {
@@ -68,4 +105,15 @@ fn Shape.cells_in(self, runs: [Run]) -> List<Hex> {
   slots.sort()
   slots.dedup()
   slots.map(slot => @cell_at(slot) else panic("each slot has a cell"))
+}
+
+pub spec fn Shape.slot_under(self, layout: Layout, point: Point) -> Size? {
+  @slot_of(try layout.cell_under(point))
+}
+
+// Whether the cells are the map's own, each with a later slot than those before it.
+pub spec fn Shape.is_in_slot_order(self, cells: [Hex]) -> Bool {
+  every i, cell in cells {
+    @owns(cell) and every j in 0..i { (@slot_of(cells[j]) else 0) < (@slot_of(cell) else 0) }
+  }
 }

@@ -3,7 +3,7 @@
 part line_lemmas, nearby, placing, wrapping
 
 import ./circle { Circle, CircleError }
-import ./cover { BoxError, rows_touching }
+import ./cover { BoxError, rows_touching, touches }
 import ./grid { Grid, Unbinned }
 import ./hex {
   Bearing, Direction, Hex, only_the_ends_are_passed_there, is_line, lists_once_if, passes, reach,

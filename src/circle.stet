@@ -41,8 +41,17 @@ internal fn Circle.is_everywhere(self, tiling: Tiling) -> Bool {
     and @radius >= F64(steps + 1) * max(@layout.width(), @layout.height())
 }
 
+// Whether the circle fits between two columns of centers, or two rows. If the cells are very thin,
+// it may still span too many rows to visit.
+fn Circle.is_in_a_gap(self) -> Bool {
+  offsets = @middle.spiral(1).map(cell => @offset_to(cell))
+  offsets.all(((x, _)) => x.abs() > @radius) or offsets.all(((_, y)) => y.abs() > @radius)
+}
+
 // Returns runs of the circle's cells, which have a copy of each cell of the map that's in it.
 internal fn Circle.runs(self, rows: Rows, tiling: Tiling) -> List<Run> {
+  if @is_in_a_gap() { return [] }
+
   reach = @reach(tiling)
   var top = @middle.r - reach.r, bottom = @middle.r + reach.r
   if tiling.down is none {

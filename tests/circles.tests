@@ -99,6 +99,37 @@ test "circles agree with the plain version when one axis dwarfs the other" {
   }
 }
 
+test "a center that's far from a map reaches it by the nearest of many laps" {
+  layout = Layout(each(Tops.all), each(0.1, 1.0, 10.0), 1.0)
+  point = layout.center(each(Hex(300, -100), Hex(-250, -200)))
+  for sample in all_samples() {
+    if sample.periods.size < 2 { sample.expect_circles(layout, point, 1000) }
+  }
+}
+
+test "a center that's a billion laps away gives the same circle" {
+  layout = Layout(each(Tops.all), 4.0, 8.0)
+  distance = each(5.0, 8.0, 13.5)
+  for sample in all_samples() {
+    near = layout.center(Hex(1, 0))
+    far = layout.center(sample.far_name(Hex(1, 0), -1_000_000_007))
+    expect sample.shape.circle(layout, Point(far.x + 1.0, far.y), distance)
+      == sample.shape.circle(layout, Point(near.x + 1.0, near.y), distance)
+  }
+}
+
+test "an empty map has no cells in any circle" {
+  shape = each(Shape.triangle(0), Shape.of_rows([Row { start: 0, length: 0 }]))
+  expect shape.circle(layout_p(), zero, each(0.0, 9.0, F64.infinity())).is_empty()
+}
+
+test "a circle that fits between two columns is quick, however many rows it spans" {
+  shape = Shape.hexagon(100_000).wrapped(:all_edges)
+  tops = each(Tops.all)
+  expect shape.circle(Layout(tops, 1.0, 1e-12), Point(0.25, 0.0), 0.2).is_empty()
+  expect shape.circle(Layout(tops, 1e-12, 1.0), Point(0.0, 0.25), 0.2).is_empty()
+}
+
 test "a small circle on a huge map is quick" {
   layout = Layout.regular(each(Tops.all), 1.0)
   open = each(

@@ -1,7 +1,8 @@
 # hexgrid
 Dense storage for maps of hexagonal cells. Pick a rectangle, a triangle, a hexagon or your own rows,
 and get one flat list that's addressed by two slanted axes. It has neighbors, rings, spirals and
-lines, regions that you can turn, mirror and stamp back, and optional wraparound.
+lines, regions that you can turn, mirror and stamp back, and optional wraparound. A layout puts the
+cells at x and y, so that you can draw a map, click on it and bin data into it.
 
 Add it to a program with `stet add PATH/TO/THIS/FOLDER local/hexgrid`.
 
@@ -41,9 +42,10 @@ A `Stagger` converts to and from a column and a row, by `from_hex` and `to_hex`.
 | Type | What it is | Its calls |
 |-|-|-|
 | `Hex` | A cell of the endless plane | `plus`, `minus`, `step`, `length`, `distance_to`, `neighbors`, `ring`, `spiral`, `line_to`, `rotated`, `mirrored` |
-| `Shape` | A map's outline | Made by `rectangle`, `triangle`, `hexagon`, `of_rows` and `wrapped`. It has `size`, `has`, `locate`, `slot_of`, `cell_at`, `cells`, `each`, `neighbor`, `neighbors`, `distance`, `offset_between`, `ring`, `spiral`, `line` |
-| `Grid<T>` | A value for each cell of a shape | Made by `filled`, `filled_by` and `of_values`. It has `shape`, `get`, `set`, `values`, `each`, `map`, `copy_region`, `copy_around`, `stamp` |
+| `Shape` | A map's outline | Made by `rectangle`, `triangle`, `hexagon`, `of_rows` and `wrapped`. It has `size`, `has`, `locate`, `slot_of`, `cell_at`, `cells`, `each`, `neighbor`, `neighbors`, `distance`, `offset_between`, `ring`, `spiral`, `line`. With a layout, it's also made by `covering`, and has `cell_under`, `bounds`, `counts`, `circle` |
+| `Grid<T>` | A value for each cell of a shape | Made by `filled`, `filled_by` and `of_values`. It has `shape`, `get`, `set`, `values`, `each`, `map`, `copy_region`, `copy_around`, `stamp`, `bin` |
 | `Region<T>` | Values at offsets from an anchor | Made by `new`, `filled` or a grid. It has `size`, `offsets`, `get`, `set`, `each`, `rotated`, `mirrored` |
+| `Layout` | Where the cells are drawn | Made by `new` and `regular`. It has `tops`, `width`, `height`, `origin`, `center`, `corners`, `cell_under` |
 
 A Hex's rings, spirals and lines ignore any map. A Shape's have only the map's cells, each once, and
 take the shortest way around if it wraps. They fail with `OffMap` if a center or an end is off the
@@ -68,6 +70,58 @@ the radius is or however far apart the ends are.
 Rows form a parallelogram if they're all the same length, and each is half a cell to the same side of
 the one above, whether left or right. It wraps along that slant. But two such rows are also a
 rectangle, and wrap straight down.
+
+## Points
+This is a binned chart, from raw points to the corners to draw.
+
+```stet
+import local/hexgrid { Bounds, Layout, Point, Shape }
+
+fn main() {
+  // Each point is a trip, by its minutes and its fare in cents.
+  trips = [Point(1.0, 40.0), Point(2.0, 90.0), Point(14.0, 620.0), Point(95.0, 4000.0)]
+
+  // A cell is 10 minutes wide and 800 cents high. The axes go up to 30 minutes and 2000 cents.
+  layout = Layout(:pointed, 10.0, 800.0)
+  shape = Shape.covering(layout, Bounds(Point(0.0, 0.0), Point(30.0, 2000.0)))
+  (counts, unbinned) = shape.counts(layout, trips)
+
+  // The first line is "2 in [(0, -400), (5, -200), (5, 200), (0, 400), (-5, 200), (-5, -200)]".
+  counts.each((cell, count) => if count > 0 { Console.print("{count} in {layout.corners(cell)}") })
+  Console.print("off the chart: {unbinned.outside}, unusable: {unbinned.unusable}")  // [3] and []
+
+  // For a sum or a mean, fold each batch into a grid by your own function.
+  var fares = counts.map((_, _) => 0.0)
+  missed = fares.bin(layout, trips, trip => trip, (edit total, trip) => total += trip.y)
+  Console.print("{fares.values()[0]} cents, with {missed.outside.size} left out")  // 130 and 1
+}
+```
+A layout has `:pointed` or `:flat` tops, a cell's width and height, and an origin, which is the center
+of cell (0, 0). y grows downward. `Layout.regular` takes the length of a side instead.
+
+| Tops | A cell's center, from the origin | Its corners go clockwise from |
+|-|-|-|
+| `:pointed` | (width × (q + r/2), height × 3r/4) | The top |
+| `:flat` | (width × 3q/4, height × (r + q/2)) | The right |
+
+- `cell_under` gives the cell whose hexagon contains a point. On an edge or a corner, that's the one
+  with the greater r, and then the greater q. Within rounding error of an edge, it may be either. On
+  a map, a point beyond a joined edge wraps, and any other that's off the map has no cell.
+- `bounds` is the smallest box around a map's corners, or none if it has no cells.
+- `counts` and `bin` return the list positions of what's `outside` the map and of what's `unusable`.
+- `Shape.covering` has the cells that touch a box, which may be a line or a point. It fails with a
+  `BoxError` if the box is reversed or has an unusable corner, and with `ShapeError.too_large` if it
+  needs more than 2^48 cells. Like any shape it takes 24 bytes a row (or a column, with flat tops),
+  so limit a box that comes from untrusted data.
+- `circle` lists the cells whose centers are at most a distance from a point, across joined edges and
+  in the order of their slots. The point may be off the map. It fails with a `CircleError` for an
+  unusable point or a NaN distance. Its time goes by the rows that it spans and the cells that it
+  lists, and is also limited by the map's number of cells, however large the distance is.
+
+**Limits.** A point is *unusable* if it isn't finite, or if it's more than 10^12 widths from the
+origin in x or 10^12 heights in y. It then has no cell, even on a wrapped map. A layout fails with a
+`LayoutError` unless its width and height are from 10^-280 to 10^280, and its origin is within 10^11
+widths and heights of zero.
 
 ## What's proved
 **Cells and slots**
@@ -110,8 +164,24 @@ rectangle, and wrap straight down.
 - A filled region has just the offsets that were given, and setting one changes no other. `offsets`
   lists just those that have a value.
 
+**Points.** A point is first rounded to 52 binary places of a half or a quarter of a cell, and all
+that follows is exact.
+- The rounded point is in the hexagon of the cell that's given for it, and a tie goes to the greater
+  r and then the greater q. Finding that cell on the plane never panics, whatever the point.
+- Neighbors give exactly the same numbers for the two corners that they share.
+- A cell's center lies in that cell, if it's less than 10^12 steps from (0, 0) and the width and
+  height are from 10^-30 to 10^30.
+- Each count is the number of points under that cell. Every other point is reported once, in order,
+  as outside or as unusable.
+- A map that covers a box is unwrapped, and has a cell for every point of the box, rounding included.
+  It has just the cells that touch the box, once its corners are rounded. It gives a `BoxError` just
+  when the box is reversed or has an unusable corner.
+- A circle lists only the map's own cells, in the order of their slots, and none twice. It fails just
+  for an unusable point or a NaN distance. Which cells it has is only tested.
+
 **Where the proofs stop.** Those about grids and regions are checked with Int or Char as the value,
-and `map` and `filled_by` with closures that have no effects. Arithmetic on a Hex panics if it
+and `map` and `filled_by` with closures that have no effects. `bin` is proved as `counts` uses it.
+Arithmetic on a Hex panics if it
 overflows, as an Int's does, and the proofs cover the calls that don't panic or run out of memory.
 
 ## What's only tested
@@ -121,9 +191,14 @@ overflows, as an Int's does, and the proofs cover the calls that don't panic or 
 - Which of two equally short ways around a wrapped map is taken.
 - What `each` passes to its closure.
 - That a huge shape is refused, and a wide bay is crossed, in little memory.
+- The numbers in centers, corners and bounds, which layouts are accepted, and which points are usable.
+- That rounding moves a point very little, and that a center lies in a cell of an extreme size.
+- That `bin` calls your own function once for each item on the map, in order, with its cell's value.
+- Which boxes are too large to cover.
+- That a circle misses no cell and has none that's too far, and that it's quick.
 
-The tests also compare lookups, distances, rings, lines, copies and stamps with plain models, on
-small shapes of every kind.
+The tests also compare lookups, distances, rings, lines, copies, stamps, counts and circles with
+plain models, on small shapes of every kind.
 
 ## What's checked at run time
 - That a region's offsets, and an anchor, are less than 2^62 steps from (0, 0).

@@ -1,7 +1,7 @@
 // Uses the package as another program would, through its public names alone.
 import hexgrid {
-  Direction, Grid, Hex, OffMap, Offset, Region, Row, Shape, ShapeError, Stagger, Staggered,
-  WrapError, WrongCount,
+  Bounds, BoxError, CircleError, Direction, Grid, Hex, Layout, LayoutError, OffMap, Offset, Point,
+  Region, Row, Shape, ShapeError, Stagger, Staggered, Unbinned, WrapError, WrongCount,
 }
 
 test "the example in README.md" {
@@ -15,6 +15,23 @@ test "the example in README.md" {
 
   village = map.copy_around(town, 1).rotated(1)
   expect map.stamp(Hex(4, 0), village).outside == [Hex(4, -1), Hex(5, -1)]
+}
+
+test "the binned chart in README.md" {
+  trips = [Point(1.0, 40.0), Point(2.0, 90.0), Point(14.0, 620.0), Point(95.0, 4000.0)]
+  layout = Layout(:pointed, 10.0, 800.0)
+  shape = Shape.covering(layout, Bounds(Point(0.0, 0.0), Point(30.0, 2000.0)))
+  (counts, unbinned) = shape.counts(layout, trips)
+
+  var lines = List<Text>()
+  counts.each((cell, count) => if count > 0 { lines.push("{count} in {layout.corners(cell)}") })
+  expect lines.size == 2
+  expect lines[0] == "2 in [(0, -400), (5, -200), (5, 200), (0, 400), (-5, 200), (-5, -200)]"
+  expect unbinned == Unbinned { outside: [3] }
+
+  var fares = counts.map((_, _) => 0.0)
+  missed = fares.bin(layout, trips, trip => trip, (edit total, trip) => total += trip.y)
+  expect fares.values()[0] == 130.0 and missed == unbinned
 }
 
 // This is README.md's advice for a center that's off the map.
@@ -59,6 +76,10 @@ test "each failure says what was wrong" {
   expect "{ShapeError.too_large}".contains("more than 2^48 cells")
   expect "{WrapError.no_cells}".contains("no cells")
   expect "{WrapError.unequal_edges}".contains("differ in length")
+  expect "{LayoutError.invalid_size}".contains("positive and finite")
+  expect "{LayoutError.too_extreme}".contains("within 10^11 cells")
+  expect "{BoxError.reversed}".contains("above its greatest")
+  expect "{CircleError.nan_distance}".contains("NaN")
   expect "{OffMap { cell: Hex(1, -2) }}" == "(1, -2) is off the map"
   expect "{WrongCount { cells: 3, values: 2 }}" == "the shape has 3 cells, but there are 2 values"
 }

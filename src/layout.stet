@@ -107,7 +107,7 @@ internal proof fn Layout.keeps_in_box(self, box: Bounds, point: Point) {
   }
 
   @x.keeps_order(box.least.x, point.x, box.greatest.x)
-  @y.keeps_order(box.least.y, point.y, box.greatest.y)
+  @y.keeps_order(box.least.y, point.y, box.greatest.y)  // Each axis is rounded by itself.
 }
 
 pub proof fn neighbors_share_two_corners_exactly(layout: Layout, cell: Hex, direction: Direction) {

@@ -49,7 +49,7 @@ internal fn Ruler.new(origin: F64, size: F64, ticks_per_cell: Ticks) -> Ruler fa
     fail :too_extreme
   }
 
-  proof a_tick_is_in_range(size, ticks_per_cell)
+  proof a_tick_is_in_range(size, F64(ticks_per_cell))
   Ruler { origin, cell_size: size, ticks_per_cell, tick: size / F64(ticks_per_cell) }
 }
 

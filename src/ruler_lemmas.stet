@@ -12,7 +12,7 @@ internal proof fn Ruler.keeps_order(self, low: F64, middle: F64, high: F64) {
   scaling_keeps_order(low, middle, @origin, @tick)
   scaling_keeps_order(middle, high, @origin, @tick)
   @marks_rise(low, middle)
-  @marks_rise(middle, high)
+  @marks_rise(middle, high)  // So the middle is bounded on both sides.
 }
 
 proof fn Ruler.marks_rise(self, low: F64, high: F64) {
@@ -55,8 +55,6 @@ proof fn counting_grains_keeps_order(low: F64, high: F64) {
 
   claim (low * F64(grains)).to_int_clamped(grains, 2 * grains)
     <= (high * F64(grains)).to_int_clamped(grains, 2 * grains)
-
-  prove low * F64(grains) <= high * F64(grains)
 }
 
 proof fn a_length_is_finite(ticks: F64, tick: F64) {
@@ -67,17 +65,7 @@ proof fn a_length_is_finite(ticks: F64, tick: F64) {
   prove -5e12 * 1e280 <= -5e12 * tick <= ticks * tick <= 5e12 * tick <= 5e12 * 1e280
 }
 
-proof fn a_tick_is_in_range(size: F64, ticks: Ticks) {
-  require least_size <= size <= greatest_size
-
-  claim 1e-281 <= size / F64(ticks) <= 1e280
-
-  prove F64(ticks) == 2.0 or F64(ticks) == 4.0
-
-  a_part_is_in_range(size, F64(ticks))
-}
-
-proof fn a_part_is_in_range(size: F64, parts: F64) {
+proof fn a_tick_is_in_range(size: F64, parts: F64) {
   require least_size <= size <= greatest_size, 2.0 <= parts <= 4.0
 
   claim 1e-281 <= size / parts <= 1e280

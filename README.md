@@ -164,8 +164,8 @@ widths and heights of zero.
 - A filled region has just the offsets that were given, and setting one changes no other. `offsets`
   lists just those that have a value.
 
-**Points.** A point is first rounded to 52 binary places of a half or a quarter of a cell, and all
-that follows is exact.
+**Points.** A point's distance from the origin is first measured in cells, which rounds it.
+Choosing its cell from that is exact.
 - The rounded point is in the hexagon of the cell that's given for it, and a tie goes to the greater
   r and then the greater q. Finding that cell on the plane never panics, whatever the point.
 - Neighbors give exactly the same numbers for the two corners that they share.

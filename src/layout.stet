@@ -67,6 +67,12 @@ pub fn Layout.corners(self, cell: Hex) -> [Point; 6] {
 // On an edge or a corner, it takes the greater r, and then the greater q.
 pub fn Layout.cell_under(self, point: Point) -> Hex? {
   claim never panics
+  claim (result is none) == (@spot_at(point) is none)
+  claim if result is some(cell) and @spot_at(point) is some(spot) {
+    @tops.contains(cell, spot) and every other: Hex {
+      if @tops.contains(other, spot) { (other.r, other.q) <= (cell.r, cell.q) }
+    }
+  }
 
   @tops.cell_at(try @spot_at(point))
 }

@@ -96,8 +96,8 @@ fn main() {
   Console.print("{fares.values()[0]} cents, with {missed.outside.size} left out")  // 130 and 1
 }
 ```
-A layout has `:pointed` or `:flat` tops, a cell's width and height, and an origin, which is the center
-of cell (0, 0). y grows downward. `Layout.regular` takes the length of a side instead.
+A layout has `:pointed` or `:flat` tops, a cell's width and height, and an origin, which is the
+center of cell (0, 0). y grows downward. `Layout.regular` takes the length of a side instead.
 
 | Tops | A cell's center, from the origin | Its corners go clockwise from |
 |-|-|-|
@@ -181,8 +181,8 @@ Choosing its cell from that is exact.
 
 **Where the proofs stop.** Those about grids and regions are checked with Int or Char as the value,
 and `map` and `filled_by` with closures that have no effects. `bin` is proved as `counts` uses it.
-Arithmetic on a Hex panics if it
-overflows, as an Int's does, and the proofs cover the calls that don't panic or run out of memory.
+Arithmetic on a Hex panics if it overflows, as an Int's does, and the proofs cover the calls that
+don't panic or run out of memory.
 
 ## What's only tested
 - Which sizes a rectangle, a triangle or a hexagon accepts, and which failure a refused call gives.

@@ -1,6 +1,5 @@
 // Where the cells are drawn, in floating-point coordinates whose y grows downward.
 
-import arrays
 import ./hex { Direction, Hex, steps_between }
 import ./mesh { Node, Spot, Tops }
 import ./ruler { LayoutError, Ruler }
@@ -60,7 +59,8 @@ pub fn Layout.center(self, cell: Hex) -> Point { @point_at(@tops.center(cell)) }
 // Returns a cell's corners clockwise, from the top if it's pointed and from the right if it's flat.
 // They aren't measured from the center, since cells that share one would then round it differently.
 pub fn Layout.corners(self, cell: Hex) -> [Point; 6] {
-  arrays.map(@tops.corners(cell), corner => @point_at(corner))
+  [a, b, c, d, e, f] = @tops.corners(cell)
+  [@point_at(a), @point_at(b), @point_at(c), @point_at(d), @point_at(e), @point_at(f)]
 }
 
 // Returns the cell of the plane whose hexagon contains a point, or none if the point is unusable.

@@ -2,7 +2,6 @@
 // is 4 ticks from one point to the other and 2 from side to side, so each center and each corner is
 // a whole number of ticks from the origin, and nothing here rounds.
 
-import arrays
 import ./hex { Hex }
 
 // Says whether each hexagon is drawn with a point or a side at the top.
@@ -10,6 +9,8 @@ pub type Tops = pointed | flat
 
 // A center or a corner. It's in i128, so that any Hex has them.
 internal data Node { x: i128, y: i128 }
+
+fn Node.plus(self, x: Int, y: Int) -> Node { Node { x: @x + x, y: @y + y } }
 
 // Any other place is measured in grains, of which a tick has this many.
 internal const grains = 1 << 52
@@ -36,13 +37,25 @@ internal fn Tops.center(self, cell: Hex) -> Node {
 }
 
 internal fn Tops.corners(self, cell: Hex) -> [Node; 6] {
-  center = @center(cell)
-  offsets = match self {
-    :pointed => [(0, -2), (1, -1), (1, 1), (0, 2), (-1, 1), (-1, -1)]
-    :flat => [(2, 0), (1, 1), (-1, 1), (-2, 0), (-1, -1), (1, -1)]
+  at = @center(cell)
+  match self {
+    :pointed => [
+      at.plus(0, -2),
+      at.plus(1, -1),
+      at.plus(1, 1),
+      at.plus(0, 2),
+      at.plus(-1, 1),
+      at.plus(-1, -1),
+    ]
+    :flat => [
+      at.plus(2, 0),
+      at.plus(1, 1),
+      at.plus(-1, 1),
+      at.plus(-2, 0),
+      at.plus(-1, -1),
+      at.plus(1, -1),
+    ]
   }
-
-  arrays.map(offsets, ((x, y)) => Node { x: center.x + x, y: center.y + y })
 }
 
 // Returns the cell that contains a spot. A tie goes to the greater r, and then the greater q.

@@ -1,7 +1,10 @@
 # Notes
 
 ## Open questions about the spec
-None.
+- **What if a wrapped map is resized to a shape that can't take its joins?** Examples are an odd
+  number of staggered rows with the top and bottom joined, a triangle, and a shape with no cells. The
+  ticket says that the same edges are joined, but rule 5 forbids it. Here the resize is refused with
+  the `WrapError` that `wrapped` gives, so that a round world never turns flat without a word.
 
 ## Rules that must always hold
 1. Every cell of my map has exactly one slot, and every slot belongs to a cell.
@@ -17,6 +20,8 @@ None.
 9. A cell's center lies in that cell, and cells that share a corner give exactly the same numbers for
    it.
 10. A circle never misses a cell or lists one twice, however the map wraps.
+11. When I resize my map, each of its cells either keeps its value or is reported to me as cut off,
+    and never both.
 
 ## Other rules
 - A shape may have no cells, and then can't wrap. One with a negative size, more than 2^48 cells (the
@@ -58,3 +63,7 @@ None.
 - A box with an unusable corner is refused for that, even if it's also reversed. A circle with an
   unusable point is refused for that, whatever its distance.
 - If my function fails while items are folded into a grid, the earlier items stay in it.
+- A resize goes by each cell's own q and r, and never looks across a joined edge of either map.
+- A resize keeps which edges are joined, and not how: left and right stay left and right between
+  staggered rows and columns, and all edges stay all edges between a rectangle and a hexagon. Joins
+  that the new shape has replace the old ones, and aren't added to them.

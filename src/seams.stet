@@ -68,6 +68,16 @@ fn vertical_shift(rows: Rows) -> Coordinate fails WrapError {
   fail :misaligned_edges
 }
 
+// Says which edges of the rows are joined, if any are.
+internal fn Seams.wrap(self) -> Wrap? {
+  match self {
+    :open => none
+    :straight(Straight { shift: none, .. }) => :left_right
+    :straight(Straight { width: none, .. }) => :top_bottom
+    :straight(_) | :hexagonal(_) => :all_edges
+  }
+}
+
 // Returns the cell of the rows that this one is or stands for, if there is one.
 internal fn Seams.locate(self, rows: Rows, cell: Hex) -> Hex? {
   proved require @fit(rows)

@@ -1,5 +1,5 @@
 import ./rows { Row }
-import ./samples { all_samples }
+import ./samples { all_samples, all_shapes, open_shapes }
 import ./shape { Shape }
 import ./stagger { Stagger, Staggered }
 
@@ -166,6 +166,32 @@ test "wrapping again replaces the old joins" {
 test "old joins don't excuse a wrap that would be refused" {
   expect Shape.hexagon(2).wrapped(:all_edges).wrapped(:left_right) fails :unequal_edges
   expect Shape.rectangle(4, 3).wrapped(:left_right).wrapped(:all_edges) fails :misaligned_edges
+}
+
+type Outcome = joined(Shape) | refused(WrapError)
+
+fn outcome(join: fn() -> Shape fails WrapError) -> Outcome {
+  shape = join() catch error { return :refused(error) }
+  :joined(shape)
+}
+
+test "an open shape takes the joins that another was given, or is refused as they would be" {
+  wrap = each(Wrap.all)
+  shapes = open_shapes()
+  for other in shapes.filter(shape => is_accepted(shape, wrap)).map(shape => shape.wrapped(wrap)) {
+    for shape in shapes {
+      expect outcome(() => shape.wrapped_like(other)) == outcome(() => shape.wrapped(wrap))
+    }
+  }
+}
+
+test "a shape stays as it is if it has joins of its own, or if the other has none" {
+  shapes = all_shapes()
+  for shape in shapes {
+    for other in shapes {
+      if shape.is_wrapped() or not other.is_wrapped() { expect shape.wrapped_like(other) == shape }
+    }
+  }
 }
 
 test "a triangle doesn't wrap" {

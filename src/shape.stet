@@ -117,6 +117,16 @@ pub fn Shape.wrapped(self, wrap: Wrap) -> Shape fails WrapError {
   Shape { ..self, seams: Seams(@rows, @wrap_of_rows(wrap)) }
 }
 
+// Returns this shape with the same edges joined as the other has, unless it has joins of its own.
+internal fn Shape.wrapped_like(take self, other: Shape) -> Shape fails WrapError {
+  if not @is_wrapped() and other.seams.wrap() is some(wrap) {
+    @wrapped(other.wrap_of_rows(wrap))
+  } else {
+    self
+  }
+}
+
+// Converts between the caller's edges and those of the rows, in either direction.
 fn Shape.wrap_of_rows(self, wrap: Wrap) -> Wrap {
   match wrap {
     :left_right if @is_by_columns => :top_bottom

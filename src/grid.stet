@@ -5,6 +5,7 @@ part binning
 import ./hex { Hex }
 import ./layout { Layout, Point }
 import ./region { Offset, Region }
+import ./seams { WrapError }
 import ./shape { OffMap, Shape }
 
 pub type Grid<T: Owned> { pub readonly shape: Shape, slots: List<T> }
@@ -89,6 +90,22 @@ pub fn Grid.map<T: Owned, U: Owned, E>(self, convert: fn(Hex, T) -> U fails E) -
   }
 
   Grid { shape: @shape, slots: @shape.map((cell, slot) => convert(cell, @slots[slot])) }
+}
+
+// Returns a grid of another shape, and the cells that were cut off, in the order of their old
+// slots. A cell that's inside both outlines keeps its value, and the others get `fill`. The same
+// edges are joined as before, unless the shape has joins of its own. It fails if those edges
+// wouldn't meet.
+pub fn Grid.resized<T: Owned + Copy>(self, take shape: Shape, fill: T) -> (Grid<T>, List<Hex>)
+    fails WrapError {
+  grid = Grid.filled_by(shape.wrapped_like(@shape), cell => match @shape.own_slot_of(cell) {
+    some(slot) => @slots[slot]
+    none => fill
+  })
+
+  var cut_off = List<Hex>()
+  @shape.each((cell, _) => if grid.shape.own_slot_of(cell) is none { cut_off.push(cell) })
+  (grid, cut_off)
 }
 
 // Copies the cells at these offsets from the anchor, leaving out any that are off the map. The

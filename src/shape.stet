@@ -166,6 +166,9 @@ pub fn Shape.slot_of(self, cell: Hex) -> Size? {
   @rows.slot_of(swapped) else @rows.slot_of(try @seams.fold(@rows, swapped))
 }
 
+// Returns a cell's slot if it's inside the outline itself, without looking across a joined edge.
+internal fn Shape.own_slot_of(self, cell: Hex) -> Size? { @rows.slot_of(@swapped(cell)) }
+
 // Returns the cell that a slot belongs to, by a binary search of the rows.
 pub fn Shape.cell_at(self, slot: Int) -> Hex? {
   claim (result is not none) == (0 <= slot < @size())

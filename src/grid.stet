@@ -5,7 +5,7 @@ part binning
 import ./hex { Hex }
 import ./layout { Layout, Point }
 import ./region { Offset, Region }
-import ./seams { WrapError }
+import ./seams { Wrap, WrapError }
 import ./shape { OffMap, Shape }
 
 pub type Grid<T: Owned> { pub readonly shape: Shape, slots: List<T> }
@@ -98,13 +98,50 @@ pub fn Grid.map<T: Owned, U: Owned, E>(self, convert: fn(Hex, T) -> U fails E) -
 // wouldn't meet.
 pub fn Grid.resized<T: Owned + Copy>(self, take shape: Shape, fill: T) -> (Grid<T>, List<Hex>)
     fails WrapError {
+  claim if shape.is_wrapped() or not @shape.is_wrapped() { succeeds and result.0.shape == shape }
+
+  // Whichever joins the old map was given, the new one gets just what `wrapped` would give it.
+  claim every original: Shape {
+    every wrap: Wrap {
+      if original.wrapped(wrap) returns joined and joined == @shape and not shape.is_wrapped() {
+        succeeds == shape.can_wrap(wrap) and if succeeds { result.0.shape == shape.wrapped(wrap) }
+      }
+    }
+  }
+
+  claim if succeeds {
+    every cell: Hex {
+      result.0.shape.owns(cell) == shape.owns(cell)
+        and if shape.owns(cell) {
+          result.0.shape.slot_of(cell) == shape.slot_of(cell)
+            and identical(
+              result.0.get(cell),
+              if @shape.owns(cell) { @get(cell) } else { some(fill) },
+            )
+        }
+    }
+  }
+
+  claim if succeeds {
+    @shape.is_in_slot_order(result.1) and every cell: Hex {
+      result.1.has(cell) == (@shape.owns(cell) and not shape.owns(cell))
+    }
+  }
+
+  // No cell is lost without a report, and none that's reported is still there.
+  claim if succeeds {
+    every cell: Hex {
+      is_kept = result.0.shape.locate(cell) == cell and identical(result.0.get(cell), @get(cell))
+      if @shape.locate(cell) == cell { is_kept != result.1.has(cell) }
+    }
+  }
+
   grid = Grid.filled_by(shape.wrapped_like(@shape), cell => match @shape.own_slot_of(cell) {
     some(slot) => @slots[slot]
     none => fill
   })
 
-  var cut_off = List<Hex>()
-  @shape.each((cell, _) => if grid.shape.own_slot_of(cell) is none { cut_off.push(cell) })
+  cut_off = @shape.cells_outside(grid.shape)
   (grid, cut_off)
 }
 

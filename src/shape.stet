@@ -185,6 +185,34 @@ pub fn Shape.cells(self) -> List<Hex> {
   @map((cell, _) => cell)
 }
 
+// Returns the cells that aren't inside the other shape's outline, in the order of their slots.
+internal fn Shape.cells_outside(self, other: Shape) -> List<Hex> {
+  claim @is_in_slot_order(result)
+  claim every cell: Hex { result.has(cell) == (@owns(cell) and not other.owns(cell)) }
+
+  var outside = List<Hex>()
+  for index, span in @rows.spans {
+    invariant @is_in_slot_order(outside)
+    invariant every cell: Hex {
+      outside.has(cell)
+        == (@owns(cell) and not other.owns(cell) and @swapped(cell).r < @rows.top + index)
+    }
+
+    for q in span.start..span.start + span.length {
+      invariant @is_in_slot_order(outside)
+      invariant every cell: Hex {
+        is_done = (@swapped(cell).r, @swapped(cell).q) < (@rows.top + index, q)
+        outside.has(cell) == (@owns(cell) and not other.owns(cell) and is_done)
+      }
+
+      cell = @swapped(Hex(q, @rows.top + index))
+      if other.own_slot_of(cell) is none { outside.push(cell) }
+    }
+  }
+
+  outside
+}
+
 // Returns what `convert` makes of each cell and its slot, in the order of the slots.
 internal fn Shape.map<T: Owned, E>(self, convert: fn(Hex, Size) -> T fails E) -> List<T> fails E {
   @rows.map((cell, slot) => convert(@swapped(cell), slot))

@@ -192,12 +192,6 @@ internal fn Shape.cells_outside(self, other: Shape) -> List<Hex> {
 
   var outside = List<Hex>()
   for index, span in @rows.spans {
-    invariant @is_in_slot_order(outside)
-    invariant every cell: Hex {
-      outside.has(cell)
-        == (@owns(cell) and not other.owns(cell) and @swapped(cell).r < @rows.top + index)
-    }
-
     for q in span.start..span.start + span.length {
       invariant @is_in_slot_order(outside)
       invariant every cell: Hex {

@@ -43,7 +43,7 @@ A `Stagger` converts to and from a column and a row, by `from_hex` and `to_hex`.
 |-|-|-|
 | `Hex` | A cell of the endless plane | `plus`, `minus`, `step`, `length`, `distance_to`, `neighbors`, `ring`, `spiral`, `line_to`, `rotated`, `mirrored` |
 | `Shape` | A map's outline | Made by `rectangle`, `triangle`, `hexagon`, `of_rows` and `wrapped`. It has `size`, `has`, `locate`, `slot_of`, `cell_at`, `cells`, `each`, `neighbor`, `neighbors`, `distance`, `offset_between`, `ring`, `spiral`, `line`. With a layout, it's also made by `covering`, and has `cell_under`, `bounds`, `counts`, `circle` |
-| `Grid<T>` | A value for each cell of a shape | Made by `filled`, `filled_by` and `of_values`. It has `shape`, `get`, `set`, `values`, `each`, `map`, `copy_region`, `copy_around`, `stamp`, `bin` |
+| `Grid<T>` | A value for each cell of a shape | Made by `filled`, `filled_by` and `of_values`. It has `shape`, `get`, `set`, `values`, `each`, `map`, `resized`, `copy_region`, `copy_around`, `stamp`, `bin` |
 | `Region<T>` | Values at offsets from an anchor | Made by `new`, `filled` or a grid. It has `size`, `offsets`, `get`, `set`, `each`, `rotated`, `mirrored` |
 | `Layout` | Where the cells are drawn | Made by `new` and `regular`. It has `tops`, `width`, `height`, `origin`, `center`, `corners`, `cell_under` |
 
@@ -70,6 +70,32 @@ the radius is or however far apart the ends are.
 Rows form a parallelogram if they're all the same length, and each is half a cell to the same side of
 the one above, whether left or right. It wraps along that slant. But two such rows are also a
 rectangle, and wrap straight down.
+
+## Resizing
+`resized` takes a new shape, of any kind, and a value for new cells. It gives a new grid, and the
+cells that were cut off. The old grid stays as it was.
+
+```stet
+import local/hexgrid { Grid, Hex, Shape }
+
+fn main() {
+  world = Grid<Int>.of_values(Shape.rectangle(3, 2).wrapped(:left_right), [1, 2, 3, 4, 5, 6])
+
+  // Make it a column narrower and a row taller, with 0 in the new cells.
+  (map, cut_off) = world.resized(Shape.rectangle(2, 3), 0)
+  Console.print("{map.values()}, without {cut_off}")  // [1, 2, 4, 5, 0, 0], without [(2, 0), (2, 1)]
+  Console.print("{map.get(Hex(-1, 0)) else 0}")  // 2, as the world is still round
+}
+```
+- A cell that's inside both outlines, by its own q and r, keeps its value. Nothing moves or wraps.
+- A cell is cut off if it isn't inside the new outline. They're listed in the old map's slot order.
+- The new map has the same edges joined as the old one. If the shape that you pass has joined edges
+  of its own, it has those instead.
+- **It fails with a `WrapError`** if the new shape can't take the old map's joins, by the table above.
+  So a map whose top and bottom are joined can't get an odd number of staggered rows, and no wrapped
+  map can become empty. Pass a shape with other joins, or first put the map's `values()` in an
+  unwrapped shape with `Grid.of_values`.
+- Its time is in proportion to the cells and rows of the two maps.
 
 ## Points
 This is a binned chart, from raw points to the corners to draw.
@@ -164,6 +190,14 @@ widths and heights of zero.
 - A filled region has just the offsets that were given, and setting one changes no other. `offsets`
   lists just those that have a value.
 
+**Resizing**
+- The new map has just the new shape's cells, in the same slots. Each one that's inside the old
+  outline keeps its value, and the others get the value that was given.
+- The cells that are cut off are just the old ones outside the new outline, each once and in the old
+  slot order. So each old cell either keeps its value or is reported, and never both.
+- An unwrapped shape gets the joins that `wrapped` gave the old map, and the resize fails just when
+  `wrapped` would refuse them. Any other resize doesn't fail, and has just the shape that was passed.
+
 **Points.** A point's distance from the origin is first measured in cells, which rounds it.
 Choosing its cell from that is exact.
 - The rounded point is in the hexagon of the cell that's given for it, and a tie goes to the greater
@@ -190,6 +224,7 @@ don't panic or run out of memory.
 - Which cell a line takes in a tie if both are on the map, and that it's the same in both directions.
 - Which of two equally short ways around a wrapped map is taken.
 - What `each` passes to its closure.
+- That a resize is quick.
 - That a huge shape is refused, and a wide bay is crossed, in little memory.
 - The numbers in centers, corners and bounds, which layouts are accepted, and which points are usable.
 - That rounding moves a point very little, and that a center lies in a cell of an extreme size.
@@ -197,8 +232,8 @@ don't panic or run out of memory.
 - Which boxes are too large to cover.
 - That a circle misses no cell and has none that's too far, and that it's quick.
 
-The tests also compare lookups, distances, rings, lines, copies, stamps, counts and circles with
-plain models, on small shapes of every kind.
+The tests also compare lookups, distances, rings, lines, copies, stamps, resizes, counts and circles
+with plain models, on small shapes of every kind.
 
 ## What's checked at run time
 - That a region's offsets, and an anchor, are less than 2^62 steps from (0, 0).

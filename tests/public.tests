@@ -17,6 +17,17 @@ test "the example in README.md" {
   expect map.stamp(Hex(4, 0), village).outside == [Hex(4, -1), Hex(5, -1)]
 }
 
+test "the resized world in README.md" {
+  world = Grid<Int>.of_values(Shape.rectangle(3, 2).wrapped(:left_right), [1, 2, 3, 4, 5, 6])
+  (map, cut_off) = world.resized(Shape.rectangle(2, 3), 0)
+  expect "{map.values()}, without {cut_off}" == "[1, 2, 4, 5, 0, 0], without [(2, 0), (2, 1)]"
+  expect map.get(Hex(-1, 0)) == 2
+
+  // This is its advice for a shape that can't take the old joins.
+  flat = Grid<Int>.of_values(Shape.rectangle(3, 2), world.values())
+  expect flat.resized(Shape.triangle(2), 0).0.values() == [1, 2, 4]
+}
+
 test "the binned chart in README.md" {
   trips = [Point(1.0, 40.0), Point(2.0, 90.0), Point(14.0, 620.0), Point(95.0, 4000.0)]
   layout = Layout(:pointed, 10.0, 800.0)

@@ -118,13 +118,34 @@ internal fn Rows.each<E>(self, visit: fn(Hex, Size) fails E) fails E {
 
 internal fn Rows.map<T: Owned, E>(self, convert: fn(Hex, Size) -> T fails E) -> List<T> fails E {
   claim if succeeds { result.size == @size }
+  claim if succeeds {
+    every cell: Hex {
+      if @slot_of(cell) is some(slot) and convert(cell, slot) returns value {
+        identical(result[slot], value)
+      }
+    }
+  }
 
   var values = List<T>()
   values.reserve(@size)
   for index, span in @spans {
     invariant values.size == if index < @spans.size { @spans[index].first_slot } else { @size }
+    invariant every cell: Hex {
+      if @slot_of(cell) is some(slot) and slot < values.size and convert(cell, slot) returns value {
+        identical(values[slot], value)
+      }
+    }
 
     for along in 0..span.length {
+      invariant values.size == span.first_slot + along
+      invariant every cell: Hex {
+        if @slot_of(cell) is some(slot)
+            and slot < values.size
+            and convert(cell, slot) returns value {
+          identical(values[slot], value)
+        }
+      }
+
       values.push(convert(Hex(span.start + along, @top + index), span.first_slot + along))
     }
   }

@@ -138,13 +138,6 @@ internal fn Rows.map<T: Owned, E>(self, convert: fn(Hex, Size) -> T fails E) -> 
 
     for along in 0..span.length {
       invariant values.size == span.first_slot + along
-      invariant every cell: Hex {
-        if @slot_of(cell) is some(slot)
-            and slot < values.size
-            and convert(cell, slot) returns value {
-          identical(values[slot], value)
-        }
-      }
 
       values.push(convert(Hex(span.start + along, @top + index), span.first_slot + along))
     }

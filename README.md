@@ -57,7 +57,9 @@ and memory that a map's ring, spiral or line takes are limited by its number of 
 the radius is or however far apart the ends are.
 
 ## Wraparound
-`wrapped` fails unless the table allows it. A single cell counts as both a rectangle and a hexagon.
+`wrapped` fails unless the table allows it. A single cell counts as both a rectangle and a hexagon,
+and a shape with no cells can't wrap. One from `covering` counts as custom rows, which are on their
+side if the tops are flat.
 
 | Shape | `:left_right` | `:top_bottom` | `:all_edges` |
 |-|-|-|-|
@@ -143,6 +145,8 @@ center of cell (0, 0). y grows downward. `Layout.regular` takes the length of a 
   in the order of their slots. The point may be off the map. It fails with a `CircleError` for an
   unusable point or a NaN distance. Its time goes by the rows that it spans and the cells that it
   lists, and is also limited by the map's number of cells, however large the distance is.
+- A center within rounding error of a circle's rim may be in or out. So to reach cells that are a
+  whole number of widths away, add a little to the distance.
 
 **Limits.** A point is *unusable* if it isn't finite, or if it's more than 10^12 widths from the
 origin in x or 10^12 heights in y. It then has no cell, even on a wrapped map. A layout fails with a
@@ -161,18 +165,19 @@ widths and heights of zero.
 **Wraparound**
 - A wrap is accepted just when the table above allows it. It joins the edges that were asked for and
   no others, and they meet cell for cell. With all of them joined, no cell is off the map.
-- A lookup arrives at the one cell of the map that's a whole number of laps away, however far off it
-  is. In a rectangle, that's the remainder of its staggered column and row.
+- Going around the map any number of times leads back to the same cell. So if a rectangle is 8
+  columns wide and its sides are joined, columns -8, 8 and 16 are all column 0.
 
 **Neighbors, distances, rings and lines**, in every shape and across every joined edge
 - A cell's neighbors are the cells at distance 1, each listed once, and being a neighbor is mutual.
   A step goes in the direction that was asked for, and the opposite step leads back.
 - `offset_between` leads from one cell to the other, and no shorter offset does. `distance` is its
-  length, and is the same both ways.
+  length, as the crow flies, and is the same both ways.
 - A ring or a spiral has each cell at its distance exactly once, and no other, on a map or the plane.
 - A line on the plane goes from one end to the other a step at a time, and keeps within half a step
-  of the true line. On a map it's such a line, less the cells that are off the map. Wherever the true
-  line passes a cell of the map, it has that cell, or the other one of a tie.
+  of the straight line between their centers.
+- A line on a map is such a line, less the cells that are off the map. It skips no cell of the map.
+  Where it runs exactly between two cells, it takes one that's on the map if either is.
 - A map's distances, rings, spirals and lines fail only for a center or an end that's off the map.
 - Finding a cell's slot, its neighbor in a direction or a distance on a map never panics, whatever
   the coordinates.
@@ -182,41 +187,47 @@ widths and heights of zero.
   each value with its cell, and keep the distances between cells. Six turns restore a region, and so
   do two mirrors.
 - A copy has just the cells that were asked for and are on the map, with their values.
-- A stamp writes the first of its cells to land on each cell of the map, and reports the later ones
-  as overlapping. It reports those that are off the map as outside, reports nothing else and no cell
-  twice, and leaves the rest of the map alone.
+- Each cell of a stamp is either written or reported once, and the rest of the map is left alone. A
+  cell is reported just if it lands off the map (`outside`), or wraps onto a place that an earlier
+  cell of the stamp took (`overlapping`).
 - A grid that's filled or mapped keeps its shape, with the same edges joined, and each cell gets the
   value that was made for it.
 - A filled region has just the offsets that were given, and setting one changes no other. `offsets`
   lists just those that have a value.
 
 **Resizing**
-- The new map has just the new shape's cells, in the same slots. Each one that's inside the old
-  outline keeps its value, and the others get the value that was given.
+- The new map has just the new shape's cells, in that shape's slot order. Each one that's inside the
+  old outline keeps its value, and the others get the value that was given.
 - The cells that are cut off are just the old ones outside the new outline, each once and in the old
   slot order. So each old cell either keeps its value or is reported, and never both.
-- An unwrapped shape gets the joins that `wrapped` gave the old map, and the resize fails just when
-  `wrapped` would refuse them. Any other resize doesn't fail, and has just the shape that was passed.
+- The new map has the same edges joined as the old one, unless the shape that you pass has joins of
+  its own, which it keeps.
+- A resize fails just when the new shape has no joins of its own and can't take the old map's.
 
-**Points.** A point's distance from the origin is first measured in cells, which rounds it.
-Choosing its cell from that is exact.
-- The rounded point is in the hexagon of the cell that's given for it, and a tie goes to the greater
-  r and then the greater q. Finding that cell on the plane never panics, whatever the point.
+**Points.** Floating-point rounding may move a point before its cell is chosen. That it moves only a
+tiny part of a cell is tested, and not proved.
+- A layout's `cell_under` gives the cell whose hexagon contains the point, after that rounding. A tie
+  goes to the greater r and then the greater q. It never panics, whatever the point. Which cell a
+  map's `cell_under` gives is only tested.
 - Neighbors give exactly the same numbers for the two corners that they share.
 - A cell's center lies in that cell, if it's less than 10^12 steps from (0, 0) and the width and
   height are from 10^-30 to 10^30.
 - Each count is the number of points under that cell. Every other point is reported once, in order,
   as outside or as unusable.
 - A map that covers a box is unwrapped, and has a cell for every point of the box, rounding included.
-  It has just the cells that touch the box, once its corners are rounded. It gives a `BoxError` just
-  when the box is reversed or has an unusable corner.
-- A circle lists only the map's own cells, in the order of their slots, and none twice. It fails just
-  for an unusable point or a NaN distance. Which cells it has is only tested.
+  Rounding aside, it has just the cells that touch the box. `covering` gives a `BoxError` just when
+  the box is reversed or has an unusable corner.
+- A circle lists its cells in the order of their slots, and none twice. It fails just for an unusable
+  point or a NaN distance. Which cells it has is only tested.
 
-**Where the proofs stop.** Those about grids and regions are checked with Int or Char as the value,
-and `map` and `filled_by` with closures that have no effects. `bin` is proved as `counts` uses it.
-Arithmetic on a Hex panics if it overflows, as an Int's does, and the proofs cover the calls that
-don't panic or run out of memory.
+**Where the proofs stop**
+- Grids and regions are proved for a few types of value, such as Int, and not for every type.
+- `map` and `filled_by` are proved for functions that only work out a value, and change nothing.
+- `bin` is proved for counting points. With a function of your own, it's only tested.
+- A call is only proved not to panic where a rule above says so. Arithmetic on a Hex panics if it
+  overflows, as an Int's does.
+- Nothing is proved about time or memory. A map that's within the limits but too big for memory isn't
+  refused, and ends the program.
 
 ## What's only tested
 - Which sizes a rectangle, a triangle or a hexagon accepts, and which failure a refused call gives.
@@ -236,4 +247,6 @@ The tests also compare lookups, distances, rings, lines, copies, stamps, resizes
 with plain models, on small shapes of every kind.
 
 ## What's checked at run time
+These are checked on every call, which panics if they don't hold.
 - That a region's offsets, and an anchor, are less than 2^62 steps from (0, 0).
+- That each cell that a circle finds is on the map.

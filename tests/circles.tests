@@ -16,6 +16,30 @@ test "a circle's center may be off the map, and its rim is part of it" {
   expect map_m().circle(layout_p(), Point(-4.0, 0.0), 4.0.nextafter(0.0)).is_empty()
 }
 
+// Returns the distance between two neighbors' centers, if the cells are regular.
+fn spacing(layout: Layout) -> F64 {
+  if layout.tops is :pointed { layout.width() } else { layout.height() }
+}
+
+test "masts whose range is one cell or two all cover as many cells" {
+  (side, origin) = each((7.5, zero), (10.0, Point(500_000.0, 5_000_000.0)))
+  layout = Layout.regular(each(Tops.all), side, origin)
+  shape = Shape.hexagon(12)
+  for mast in Hex(0, 0).spiral(10) {
+    expect shape.circle(layout, layout.center(mast), spacing(layout)).size == 7
+    expect shape.circle(layout, layout.center(mast), 2.0 * spacing(layout)).size == 19
+  }
+}
+
+test "a range of one cell reaches just the neighbors, across joined edges too" {
+  layout = Layout.regular(:pointed, 7.5)
+  shape = Shape.rectangle(8, 6).wrapped(:all_edges)
+  for mast in shape.cells() {
+    covered = shape.circle(layout, layout.center(mast), layout.width())
+    expect covered.size == 7 and Set.of(covered) == Set.of(shape.neighbors(mast) + [mast])
+  }
+}
+
 test "a huge circle has each cell of a small map once" {
   distance = each(1e300, F64.infinity())
   expect each(map_m(), map_w()).circle(layout_p(), zero, distance) == map_m().cells()

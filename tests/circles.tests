@@ -111,6 +111,46 @@ test "circles agree with the plain version, however the map wraps" (
   samples[Int(pick) % samples.size].expect_circles(layout, point, 20)
 }
 
+type Exponent = Int where -250 <= it <= 250
+type Weight = Int where 1 <= it <= 4
+
+// README.md promises the rim while coordinates are within a million times the distance. With cells
+// up to 4 units by 8, and a distance of at least 2 units, these come close to that.
+type OriginUnits = Int where -1_000_000 <= it <= 1_000_000
+type Laps = Int where -15_000 <= it <= 15_000
+
+// Squared distances between centers are whole numbers of squared units here, so this model doesn't
+// round, and knows just which cells are on the rim. Weights of 3 and 1 give regular cells.
+test "a circle has every cell on its rim, whatever the cells' size and place" (
+  tops: Tops,
+  scale: Exponent,
+  weights: (Weight, Weight),
+  origin: (OriginUnits, OriginUnits),
+  laps: Laps,
+) {
+  unit = 7.3.powi(scale)
+  short = 2.0 * F64(weights.0).sqrt() * unit
+  long = 4.0 * F64(weights.1).sqrt() * unit
+  (width, height) = if tops is :pointed { (short, long) } else { (long, short) }
+  layout = Layout(tops, width, height, Point(F64(origin.0) * unit, F64(origin.1) * unit))
+
+  rims = Hex(0, 0).spiral(3)[1..].map(offset => squared_units(tops, weights, offset))
+  for index, sample in all_samples() {
+    mast = sample.cells.last() else continue
+    rim = rims[(index + laps).floor_mod(rims.size)]
+    offsets = Hex(0, 0).spiral(10).filter(offset => squared_units(tops, weights, offset) <= rim)
+    reached = offsets.filter_map(offset => sample.locate(mast.plus(offset)))
+    center = layout.center(sample.far_name(mast, laps))
+    expect sample.shape.circle(layout, center, F64(rim).sqrt() * unit)
+      == sample.cells.filter(cell => reached.has(cell))
+  }
+}
+
+fn squared_units(tops: Tops, weights: (Weight, Weight), offset: Hex) -> Int {
+  Hex { q, r } = if tops is :pointed { offset } else { offset.mirrored(:s) }
+  weights.0 * (2 * q + r).pow(2) + weights.1 * (3 * r).pow(2)
+}
+
 // The nearest copy of a cell may then be many laps away, in the direction that costs almost
 // nothing.
 test "circles agree with the plain version when one axis dwarfs the other" {

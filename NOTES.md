@@ -19,7 +19,8 @@
    loses no point of that box.
 9. A cell's center lies in that cell, and cells that share a corner give exactly the same numbers for
    it.
-10. A circle never misses a cell or lists one twice, however the map wraps.
+10. A circle never misses a cell or lists one twice, however the map wraps. That includes a cell whose
+    center is on its rim, unless the coordinates are millions of times the distance.
 11. When I resize my map, each of its cells either keeps its value or is reported to me as cut off,
     and never both.
 

@@ -141,12 +141,15 @@ center of cell (0, 0). y grows downward. `Layout.regular` takes the length of a 
   `BoxError` if the box is reversed or has an unusable corner, and with `ShapeError.too_large` if it
   needs more than 2^48 cells. Like any shape it takes 24 bytes a row (or a column, with flat tops),
   so limit a box that comes from untrusted data.
-- `circle` lists the cells whose centers are at most a distance from a point, across joined edges and
-  in the order of their slots. The point may be off the map. It fails with a `CircleError` for an
-  unusable point or a NaN distance. Its time goes by the rows that it spans and the cells that it
-  lists, and is also limited by the map's number of cells, however large the distance is.
-- A center within rounding error of a circle's rim may be in or out. So to reach cells that are a
-  whole number of widths away, add a little to the distance.
+- `circle` lists the cells whose centers are within a distance of a point, plus a billionth of that
+  distance, across joined edges and in the order of their slots. The point may be off the map. It
+  fails with a `CircleError` for an unusable point or a NaN distance. Its time goes by the rows that
+  it spans and the cells that it lists, and is also limited by the map's number of cells, however
+  large the distance is.
+- The extra billionth keeps each cell whose center is on the rim, so a range of whole cells needs no
+  padding. Rounding may still decide at the outer rim, a billionth further out, or where the
+  coordinates (the point's, or the layout's origin) are millions of times the distance. A distance of
+  0 only reaches a center that's exactly at the point, and a negative one gives no cells.
 
 **Limits.** A point is *unusable* if it isn't finite, or if it's more than 10^12 widths from the
 origin in x or 10^12 heights in y. It then has no cell, even on a wrapped map. A layout fails with a
@@ -241,7 +244,7 @@ tiny part of a cell is tested, and not proved.
 - That rounding moves a point very little, and that a center lies in a cell of an extreme size.
 - That `bin` calls your own function once for each item on the map, in order, with its cell's value.
 - Which boxes are too large to cover.
-- That a circle misses no cell and has none that's too far, and that it's quick.
+- That a circle misses no cell, even on its rim, and has none that's too far, and that it's quick.
 
 The tests also compare lookups, distances, rings, lines, copies, stamps, resizes, counts and circles
 with plain models, on small shapes of every kind.

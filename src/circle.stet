@@ -21,8 +21,16 @@ CircleError is Shown {
 // along them, since a map's own coordinates are within 2^48.
 const farthest_copy = 1 << 51
 
-// `middle` is the cell under the center.
-internal data Circle { layout: Layout, center: Point, radius: F64, middle: Hex }
+// A circle reaches past its distance by this part of it, so that rounding doesn't drop a cell whose
+// center is on the rim.
+const rim_allowance = 1e-9
+
+// `middle` is the cell under the center, and `radius` includes the allowance.
+internal type Circle { layout: Layout, center: Point, radius: F64, middle: Hex }
+
+internal fn Circle.new(layout: Layout, center: Point, distance: F64, middle: Hex) -> Circle {
+  Circle { layout, center, radius: distance + distance * rim_allowance, middle }
+}
 
 // Swaps x with y and q with r, which suits a shape that's kept by its columns.
 internal fn Circle.swapped(self) -> Circle {

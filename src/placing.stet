@@ -71,8 +71,9 @@ pub fn Shape.bounds(self, layout: Layout) -> Bounds? {
   bounds
 }
 
-// Returns the map's cells whose centers are at most `distance` from a point, by the shortest way
-// around if it wraps. They're in the order of their slots. The point may be off the map.
+// Returns the map's cells whose centers are within `distance` of a point, plus a billionth of that
+// distance to allow for rounding. It goes by the shortest way around if the map wraps. The cells
+// are in the order of their slots. The point may be off the map.
 pub fn Shape.circle(self, layout: Layout, center: Point, distance: F64) -> List<Hex>
     fails CircleError {
   claim succeeds == (layout.cell_under(center) is not none and not distance.is_nan())
@@ -84,7 +85,7 @@ pub fn Shape.circle(self, layout: Layout, center: Point, distance: F64) -> List<
   if distance.is_nan() { fail :nan_distance }
   if distance < 0.0 { return [] }
 
-  drawn = Circle { layout, center, radius: distance, middle }
+  drawn = Circle(layout, center, distance, middle)
   circle = if @is_by_columns { drawn.swapped() } else { drawn }
   tiling = @tiling()
   if circle.is_everywhere(tiling) { return @cells() }

@@ -13,7 +13,15 @@ test "a circle crosses a joined edge, and lists its cells in the order of their 
 
 test "a circle's center may be off the map, and its rim is part of it" {
   expect map_m().circle(layout_p(), Point(-4.0, 0.0), 4.0) == [Hex(0, 0)]
-  expect map_m().circle(layout_p(), Point(-4.0, 0.0), 4.0.nextafter(0.0)).is_empty()
+  expect map_m().circle(layout_p(), Point(-4.0, 0.0), 3.999999995).is_empty()
+}
+
+test "a circle reaches a billionth of its distance further, and no more" {
+  shape = Shape.hexagon(2)
+  expect shape.circle(layout_p(), zero, 3.999999999) == [Hex(-1, 0), Hex(0, 0), Hex(1, 0)]
+  expect shape.circle(layout_p(), zero, each(3.9999999, 0.0)) == [Hex(0, 0)]
+  expect shape.circle(layout_p(), zero, -1.0).is_empty()
+  expect shape.circle(layout_p(), Point(4.000000001, 0.0), 0.0).is_empty()
 }
 
 // Returns the distance between two neighbors' centers, if the cells are regular.
@@ -41,7 +49,7 @@ test "a range of one cell reaches just the neighbors, across joined edges too" {
 }
 
 test "a huge circle has each cell of a small map once" {
-  distance = each(1e300, F64.infinity())
+  distance = each(1e300, F64.max_value(), F64.infinity())
   expect each(map_m(), map_w()).circle(layout_p(), zero, distance) == map_m().cells()
 }
 
@@ -83,13 +91,13 @@ fn Sample.distances(self, layout: Layout, point: Point, laps: Int) -> List<F64> 
   })
 }
 
-// Tries a circle just inside and just outside the distance of each cell.
+// Tries a circle that, with its extra billionth, ends just short of each cell, and just past it.
 fn Sample.expect_circles(self, layout: Layout, point: Point, laps: Int) {
   distances = @distances(layout, point, laps)
   for rim in distances {
-    for distance in [rim * (1.0 - 1e-12), rim * (1.0 + 1e-12)] {
-      expect @shape.circle(layout, point, distance) == @cells.filter(
-        cell => distances[@shape.slot_of(cell) else panic("it's the map's")] <= distance
+    for reach in [rim * (1.0 - 1e-12), rim * (1.0 + 1e-12)] {
+      expect @shape.circle(layout, point, reach / 1.000000001) == @cells.filter(
+        cell => distances[@shape.slot_of(cell) else panic("it's the map's")] <= reach
       )
     }
   }

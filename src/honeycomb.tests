@@ -1,4 +1,5 @@
 import ./rows { Row }
+import ./sample_layouts { cover_c, small_cover }
 import ./shape { Shape }
 
 test "every copy of a hexagon stands for the original, cell for cell" {
@@ -20,6 +21,15 @@ test "any cell at all is on a wrapped hexagon" (cell: Hex, radius: u8) {
 test "custom rows that spell a hexagon wrap around their own center" {
   rows = [(10, 2), (9, 3), (9, 2)].map(((start, length)) => Row { start, length })
   expect Shape.of_rows(rows, 4).wrapped(:all_edges).locate(Hex(12, 5)) == Hex(9, 6)
+}
+
+test "a cover with flat tops that's a hexagon wraps as any other does" {
+  shape = cover_c().wrapped(:all_edges)
+  expect shape.neighbor(Hex(2, 0), :east) == Hex(-2, 2)
+  expect shape.neighbors(Hex(2, 0)).has(Hex(-2, 1))
+
+  small = small_cover().wrapped(:all_edges)
+  expect small.size() == 7 and small.neighbor(Hex(1, 0), :east) == Hex(-1, 1)
 }
 
 test "a hexagon with a row out of place doesn't wrap" {

@@ -1,6 +1,6 @@
 // Layouts for the tests: the two that the ticket's cases use, and some that round badly.
 
-import ./layout { Layout, Point }
+import ./layout { Bounds, Layout, Point }
 import ./mesh { Tops }
 import ./shape { Shape }
 
@@ -11,6 +11,15 @@ pub fn layout_f() -> Layout { Layout(:flat, 8.0, 4.0, Point(100.0, 50.0)) }
 pub fn map_m() -> Shape { Shape.rectangle(3, 2, :odd_rows) }
 
 pub fn map_w() -> Shape { map_m().wrapped(:left_right) }
+
+// Covers with flat tops, which have the cells of a hexagon of radius 2 and of radius 1.
+pub fn cover_c() -> Shape { flat_cover(20.0, 26.0) }
+
+pub fn small_cover() -> Shape { flat_cover(6.0, 9.0) }
+
+fn flat_cover(x: F64, y: F64) -> Shape {
+  Shape.covering(Layout.regular(:flat, 10.0), Bounds(Point(-x, -y), Point(x, y)))
+}
 
 pub fn points(pairs: [(F64, F64)]) -> List<Point> { pairs.map(((x, y)) => Point(x, y)) }
 

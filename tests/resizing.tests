@@ -1,6 +1,6 @@
 // Resizes maps, through the package's public names.
 import hexgrid { Grid, Hex, Row, Shape, Wrap, WrapError }
-import ../src/sample_layouts { map_m, map_w }
+import ../src/sample_layouts { cover_c, map_m, map_w }
 import ../src/samples { all_shapes, open_shapes }
 
 // Its values count up from 1, in the order of the slots.
@@ -49,6 +49,14 @@ test "a wrapped hexagon grows around its center" {
   (grid, _) = numbered(Shape.hexagon(1).wrapped(:all_edges)).resized(Shape.hexagon(2), 0)
   expect grid.values() == [0, 0, 0, 0, 1, 2, 0, 0, 3, 4, 5, 0, 0, 6, 7, 0, 0, 0, 0]
   expect grid.shape.neighbor(Hex(2, 0), :east) == Hex(-2, 2)
+}
+
+test "a wrapped hexagon that's resized to a cover of the same cells wraps as it did" {
+  original = numbered(Shape.hexagon(2).wrapped(:all_edges))
+  (grid, cut_off) = original.resized(cover_c(), 0)
+  expect grid.values() == [8, 13, 17, 4, 9, 14, 18, 1, 5, 10, 15, 19, 2, 6, 11, 16, 3, 7, 12]
+  expect cut_off.is_empty()
+  expect original.get(Hex(3, 0)) == 17 and grid.get(Hex(3, 0)) == 17
 }
 
 test "a cell keeps its q and r when the stagger changes" {

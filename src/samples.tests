@@ -2,6 +2,7 @@
 
 import ./hex { Hex }
 import ./rows { Row }
+import ./sample_layouts { cover_c, small_cover }
 import ./seams { Wrap }
 import ./shape { Shape }
 import ./stagger { Stagger, Staggered }
@@ -80,6 +81,8 @@ fn outlines() -> List<Outline> {
     Outline { shape: comb },
     Outline { shape: islands, across: Hex(2, 0), down: Hex(-2, 4) },
     Outline { shape: distant_hexagon() },
+    Outline { shape: small_cover() },
+    Outline { shape: cover_c() },
   ]
 }
 
@@ -116,7 +119,7 @@ pub fn all_samples() -> List<Sample> {
 
   for radius in 0..=4 { samples.push(honeycomb(Shape.hexagon(radius), radius)) }
   for stagger in Stagger.all { samples.push(honeycomb(Shape.rectangle(1, 1, stagger), 0)) }
-  samples + [honeycomb(distant_hexagon(), 1)]
+  samples + [honeycomb(distant_hexagon(), 1), honeycomb(small_cover(), 1), honeycomb(cover_c(), 2)]
 }
 
 fn joined(shape: Shape, wrap: Wrap, periods: [Hex]) -> Sample {

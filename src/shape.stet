@@ -10,7 +10,8 @@ import ./hex {
   steps_between,
 }
 import ./layout { Bounds, Layout, Point }
-import ./rows { Row, Rows, ShapeError, check_size, checked_count, is_in_range }
+import ./periods { Periods }
+import ./rows { Count, Row, Rows, ShapeError, check_size, checked_count, is_in_range }
 import ./seams { Seams, Wrap, WrapError, can_join, is_within }
 import ./stagger { Stagger }
 import ./tiling { Run, Tiling }

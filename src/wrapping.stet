@@ -49,6 +49,47 @@ pub proof fn a_hexagon_wraps_on_all_sides_or_none(radius: Int, wrap: Wrap) {
   claim if Shape.hexagon(radius) returns shape { shape.can_wrap(wrap) == (wrap is :all_edges) }
 }
 
+// Whether the shape has just the cells of this hexagon, however it was made.
+pub spec fn Shape.is_hexagon_at(self, center: Hex, radius: Int) -> Bool {
+  @owns(center) and every cell: Hex { @owns(cell) == (steps_between(center, cell) <= radius) }
+}
+
+pub proof fn every_hexagon_wraps_the_same_way(plain: Shape, center: Hex, radius: Count) {
+  spec periods = Periods { across: Hex(2 * radius + 1, -radius), down: Hex(radius, radius + 1) }
+
+  require plain.is_hexagon_at(center, radius)
+
+  claim if plain.wrapped(:all_edges) returns shape {
+    every a: Hex {
+      every b: Hex {
+        shape.is_same_place(a, b) == periods.make_up(a.q - b.q, a.r - b.r)
+      }
+    }
+  }
+}
+
+pub proof fn hexagons_with_the_same_cells_have_the_same_neighbors(
+  a: Shape,
+  b: Shape,
+  center: Hex,
+  radius: Count,
+  cell: Hex,
+) {
+  require a.is_hexagon_at(center, radius), b.is_hexagon_at(center, radius)
+
+  claim if a.wrapped(:all_edges) returns first and b.wrapped(:all_edges) returns second {
+    (every direction: Direction {
+      first.neighbor(cell, direction) == second.neighbor(cell, direction)
+    })
+      and every other: Hex {
+        first.neighbors(cell).has(other) == second.neighbors(cell).has(other)
+      }
+  }
+
+  every_hexagon_wraps_the_same_way(a, center, radius)
+  every_hexagon_wraps_the_same_way(b, center, radius)
+}
+
 pub proof fn a_triangle_never_wraps(side: Int, pointing: Pointing, wrap: Wrap) {
   require side > 1
 

@@ -23,6 +23,7 @@
     center is on its rim, unless the coordinates are millions of times the distance.
 11. When I resize my map, each of its cells either keeps its value or is reported to me as cut off,
     and never both.
+12. Two hexagons with the same cells, and all their edges joined, agree on every cell's neighbors.
 
 ## Other rules
 - A shape may have no cells, and then can't wrap. One with a negative size, more than 2^48 cells (the
@@ -40,7 +41,8 @@
 - On a wrapped map, every call accepts a cell beyond a joined edge, and `has` is true of it.
 - A ring starts in the east and goes clockwise. A negative radius gives no cells.
 - A hexagon can wrap in two ways, which are mirror images. Here one of radius n repeats by
-  (2n + 1, -n), so a step east from its east corner arrives at its southwest corner.
+  (2n + 1, -n), however it was made, so a step east from its east corner arrives at its southwest
+  corner.
 - Wrapping a shape again replaces its joins.
 - Distances and lines go as the crow flies. A line across a bay in custom rows leaves out the cells
   that are off the map, so it has fewer than `distance + 1`.

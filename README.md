@@ -170,6 +170,8 @@ widths and heights of zero.
   no others, and they meet cell for cell. With all of them joined, no cell is off the map.
 - Going around the map any number of times leads back to the same cell. So if a rectangle is 8
   columns wide and its sides are joined, columns -8, 8 and 16 are all column 0.
+- Every hexagon of radius n wraps the same way, however it was made, and repeats by (2n + 1, -n). So
+  two with the same cells, and all their edges joined, agree on every cell's neighbors.
 
 **Neighbors, distances, rings and lines**, in every shape and across every joined edge
 - A cell's neighbors are the cells at distance 1, each listed once, and being a neighbor is mutual.

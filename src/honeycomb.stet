@@ -1,17 +1,21 @@
 // Wraps a hexagon. Its copies fit together as the cells themselves do, six around each one, so
 // every side is joined to the opposite one.
 
-import ./hex { Hex, reach }
+import ./hex { Hex, reach, steps_between }
 import ./periods { Laps, Periods }
 import ./rows { Count, Rows, limit }
 
-internal data Honeycomb { center: Hex, radius: Count }
+// The copies can fit in two ways, which are mirror images. Rows that have q and r swapped take the
+// mirrored way, so that the caller sees the same one in every hexagon.
+internal data Honeycomb { center: Hex, radius: Count, is_mirrored: Bool }
   where -limit <= center.q <= limit and -limit <= center.r <= limit
 
 // Returns none unless the rows are a hexagon, which may be centered anywhere.
-internal fn Honeycomb.of(rows: Rows) -> Honeycomb? {
+internal fn Honeycomb.of(rows: Rows, is_mirrored: Bool) -> Honeycomb? {
   claim (result is not none) == is_hexagon(rows)
-  claim if result is some(honeycomb) { honeycomb.fits(rows) }
+  claim if result is some(honeycomb) {
+    honeycomb.fits(rows) and honeycomb.is_mirrored == is_mirrored
+  }
 
   if rows.spans.size % 2 == 0 { return none }
   radius = rows.spans.size / 2
@@ -21,7 +25,7 @@ internal fn Honeycomb.of(rows: Rows) -> Honeycomb? {
     if span.length != rows.spans.size - (index - radius).abs() { return none }
   }
 
-  Honeycomb { center, radius }
+  Honeycomb { center, radius, is_mirrored }
 }
 
 // Returns the cell of the hexagon that this one stands for.
@@ -60,7 +64,7 @@ fn Honeycomb.brought_near(self, q: i128, r: i128) -> Hex {
   area = i128(a.q) * b.r - i128(a.r) * b.q
   x = (q * b.r - r * b.q + area / 2).floor_div(area)
   y = (r * a.q - q * a.r + area / 2).floor_div(area)
-  proof remainder_is_near(@radius, q, r, x, y)
+  proof remainder_is_near(@radius, @rise(), q, r, x, y)
   proof @periods().go_around(x, y)
   Hex(Int(q - x * a.q - y * b.q), Int(r - x * a.r - y * b.r))
 }
@@ -84,22 +88,34 @@ fn Honeycomb.shortest(self, offset: Hex) -> Hex {
 }
 
 // Returns the offset to one of the six nearest copies. Turning it gives the others.
-fn Honeycomb.period(self) -> Hex { Hex(2 * @radius + 1, -@radius) }
+fn Honeycomb.period(self) -> Hex { Hex(2 * @radius + 1, -@rise()) }
+
+// Returns how many rows higher the copy to the east is.
+fn Honeycomb.rise(self) -> Int {
+  if @is_mirrored { @radius + 1 } else { @radius }
+}
+
+// Returns the offset to a copy that's one row lower.
+internal fn Honeycomb.one_row_down(self) -> Hex {
+  Hex(if @is_mirrored { -3 * @radius - 2 } else { 3 * @radius + 1 }, 1)
+}
 
 internal spec fn Honeycomb.periods(self) -> Periods {
-  Periods { across: Hex(2 * @radius + 1, -@radius), down: Hex(@radius, @radius + 1) }
+  long = 2 * @radius + 1
+  Periods { across: Hex(long, -@rise()), down: Hex(@rise(), long - @rise()) }
 }
 
 // Whether an offset is that of the hexagon itself or of one of the six nearest copies.
 spec fn Honeycomb.is_period(self, q: Int, r: Int) -> Bool {
   long = 2 * @radius + 1
+  rise = @rise()
   (q == 0 and r == 0)
-    or (q == long and r == -@radius)
-    or (q == -long and r == @radius)
-    or (q == @radius and r == @radius + 1)
-    or (q == -@radius and r == -@radius - 1)
-    or (q == -@radius - 1 and r == long)
-    or (q == @radius + 1 and r == -long)
+    or (q == long and r == -rise)
+    or (q == -long and r == rise)
+    or (q == rise and r == long - rise)
+    or (q == -rise and r == rise - long)
+    or (q == rise - long and r == long)
+    or (q == long - rise and r == -long)
 }
 
 // Whether the rows grow by a cell at a time to the middle one, and then shrink again.
@@ -141,6 +157,46 @@ proof fn Honeycomb.nearest_copies_repeat(self, q: Int, r: Int) {
   @periods().go_around(1, -1)
 }
 
+// Swapping q and r turns one way of fitting the copies into the other.
+internal proof fn Honeycomb.mirrors(self, other: Honeycomb, q: Int, r: Int) {
+  require other.radius == @radius, other.is_mirrored != @is_mirrored
+
+  claim if @periods().make_up(q, r) { other.periods().make_up(r, q) }
+
+  prove every laps: Laps {
+    if @periods().come_to(laps, q, r) { other.periods().make_up(r, q) }
+  } by {
+    other.periods().go_around(-laps.across, laps.across + laps.down)
+  }
+}
+
+// Rows that have just a hexagon's cells are that hexagon's rows, with only empty ones beyond them.
+internal proof fn a_hexagon_settles_its_rows(rows: Rows, center: Hex, radius: Count) {
+  require rows.holds(center)
+  require every cell: Hex { rows.holds(cell) == (steps_between(center, cell) <= radius) }
+
+  claim rows.top <= center.r - radius and center.r + radius < rows.top + rows.spans.size
+  claim every index, span in rows.spans {
+    r = rows.top + index - center.r
+    if r.abs() <= radius {
+      span.start == center.q - radius - min(r, 0) and span.length == 2 * radius + 1 - r.abs()
+    } else {
+      span.length == 0
+    }
+  } by {
+    // Each end of the row is in the hexagon, and each end of the hexagon's row is in this one.
+    row = rows.top + index
+    prove span.length == 0
+      or (rows.holds(Hex(span.start, row)) and rows.holds(Hex(span.start + span.length - 1, row)))
+    prove (row - center.r).abs() > radius
+      or (rows.holds(Hex(center.q - radius - min(row - center.r, 0), row))
+        and rows.holds(Hex(center.q + radius - max(row - center.r, 0), row)))
+  }
+
+  prove rows.holds(Hex(center.q, center.r - radius))
+    and rows.holds(Hex(center.q, center.r + radius))
+}
+
 // No two copies of the hexagon overlap.
 internal proof fn Honeycomb.copies_are_apart(self, q: Int, r: Int) {
   require @periods().make_up(q, r)
@@ -164,19 +220,32 @@ internal proof fn Honeycomb.inside_is_shortest(self, way: Hex, offset: Hex) {
 }
 
 // Rounding leaves at most half of each period, and those two halves add up to a short offset.
-proof fn remainder_is_near(n: Int, q: Int, r: Int, x: Int, y: Int) {
-  spec area = (2 * n + 1) * (n + 1) + n * n
-  spec left_q = q - x * (2 * n + 1) - y * n
-  spec left_r = r + x * n - y * (n + 1)
+proof fn remainder_is_near(n: Int, rise: Int, q: Int, r: Int, x: Int, y: Int) {
+  spec long = 2 * n + 1
+  spec area = long * (long - rise) + rise * rise
+  spec left_q = q - x * long - y * rise
+  spec left_r = r + x * rise - y * (long - rise)
 
-  require n >= 0
-  require x == (q * (n + 1) - r * n + area / 2).floor_div(area)
-  require y == (r * (2 * n + 1) + q * n + area / 2).floor_div(area)
+  require n >= 0, rise == n or rise == n + 1
+  require x == (q * (long - rise) - r * rise + area / 2).floor_div(area)
+  require y == (r * long + q * rise + area / 2).floor_div(area)
 
-  claim reach(left_q, left_r) <= 2 * n + 1
+  claim reach(left_q, left_r) <= long
 
   // These are what rounding left of x and y, times the area.
-  u = q * (n + 1) - r * n - x * area
-  v = r * (2 * n + 1) + q * n - y * area
+  u = q * (long - rise) - r * rise - x * area
+  v = r * long + q * rise - y * area
   prove -area <= 2 * u <= area and -area <= 2 * v <= area
+  prove area * left_q == u * long + v * rise
+  prove area * left_r == v * (long - rise) - u * rise
+  halves_are_short(left_q, area, u, long, v, rise)
+  halves_are_short(left_r, area, -u, rise, v, long - rise)
+  halves_are_short(left_q + left_r, area, u, long - rise, v, long)
+}
+
+proof fn halves_are_short(total: Int, area: Int, u: Int, a: Int, v: Int, b: Int) {
+  require area > 0, -area <= 2 * u <= area, -area <= 2 * v <= area
+  require a >= 0, b >= 0, area * total == u * a + v * b
+
+  claim -(a + b) <= 2 * total <= a + b
 }

@@ -30,12 +30,16 @@ internal type Seams = open | straight(Straight) | hexagonal(Honeycomb)
 // repeats below the bottom one, with that added to its q.
 internal data Straight { width: Coordinate?, shift: Coordinate? }
 
-internal fn Seams.new(rows: Rows, wrap: Wrap) -> Seams fails WrapError {
+// `is_mirrored` says that the rows have the caller's q and r swapped.
+internal fn Seams.new(rows: Rows, wrap: Wrap, is_mirrored: Bool) -> Seams fails WrapError {
   claim succeeds == can_join(rows, wrap)
   claim if succeeds { result.fit(rows) and result.join(rows, wrap) }
 
   if rows.size == 0 { fail :no_cells }
-  if wrap is :all_edges and Honeycomb.of(rows) is some(honeycomb) { return :hexagonal(honeycomb) }
+  if wrap is :all_edges and Honeycomb.of(rows, is_mirrored) is some(honeycomb) {
+    return :hexagonal(honeycomb)
+  }
+
   :straight(Straight {
     width: if wrap is :top_bottom { none } else { common_width(rows) },
     shift: if wrap is :left_right { none } else { vertical_shift(rows) },
@@ -145,11 +149,11 @@ internal fn Seams.tiling(self, rows: Rows) -> Tiling {
     }
 
     // A row of the plane passes every cell of a hexagon before it repeats, so the hexagon is a
-    // tiling of one row. Its two periods add up to `down`.
-    :hexagonal(Honeycomb { radius, .. }) => Tiling {
+    // tiling of one row.
+    :hexagonal(honeycomb) => Tiling {
       width: rows.size,
-      down: Hex(3 * radius + 1, 1),
-      farthest: radius,
+      down: honeycomb.one_row_down(),
+      farthest: honeycomb.radius,
     }
   }
 }

@@ -9,6 +9,7 @@ import ./hex {
   Bearing, Direction, Hex, only_the_ends_are_passed_there, is_line, lists_once_if, passes, reach,
   steps_between,
 }
+import ./honeycomb { Honeycomb, a_hexagon_settles_its_rows, is_hexagon }
 import ./layout { Bounds, Layout, Point }
 import ./periods { Periods }
 import ./rows { Count, Row, Rows, ShapeError, check_size, checked_count, is_in_range }
@@ -20,6 +21,7 @@ import ./tiling { Run, Tiling }
 // way. The swap is a mirror, which leaves distances and neighbors as they were.
 pub type Shape { rows: Rows, is_by_columns: Bool = false, seams: Seams = :open }
   claim @seams.fit(@rows)
+  claim if @seams is :hexagonal(honeycomb) { honeycomb.is_mirrored == @is_by_columns }
 
 Shape is Equal
 
@@ -115,7 +117,7 @@ pub fn Shape.wrapped(self, wrap: Wrap) -> Shape fails WrapError {
     every cell: Hex { result.locate(cell) is not none }
   }
 
-  Shape { ..self, seams: Seams(@rows, @wrap_of_rows(wrap)) }
+  Shape { ..self, seams: Seams(@rows, @wrap_of_rows(wrap), @is_by_columns) }
 }
 
 // Returns this shape with the same edges joined as the other has, unless it has joins of its own.

@@ -59,12 +59,23 @@ pub proof fn every_hexagon_wraps_the_same_way(plain: Shape, center: Hex, radius:
 
   require plain.is_hexagon_at(center, radius)
 
-  claim if plain.wrapped(:all_edges) returns shape {
-    every a: Hex {
-      every b: Hex {
+  claim every a: Hex {
+    every b: Hex {
+      if plain.wrapped(:all_edges) returns shape {
         shape.is_same_place(a, b) == periods.make_up(a.q - b.q, a.r - b.r)
       }
     }
+  } by {
+    usual = Honeycomb { center: Hex(0, 0), radius, is_mirrored: false }
+    mirrored = Honeycomb { ..usual, is_mirrored: true }
+    usual.mirrors(mirrored, a.q - b.q, a.r - b.r)
+    mirrored.mirrors(usual, a.r - b.r, a.q - b.q)
+  }
+
+  prove every cell: Hex { plain.rows.holds(cell) == plain.owns(plain.swapped(cell)) }
+  a_hexagon_settles_its_rows(plain.rows, plain.swapped(center), radius)
+  prove if plain.can_wrap(:all_edges) {
+    plain.rows.spans.size == 2 * radius + 1 and is_hexagon(plain.rows)
   }
 }
 
@@ -78,16 +89,47 @@ pub proof fn hexagons_with_the_same_cells_have_the_same_neighbors(
   require a.is_hexagon_at(center, radius), b.is_hexagon_at(center, radius)
 
   claim if a.wrapped(:all_edges) returns first and b.wrapped(:all_edges) returns second {
-    (every direction: Direction {
-      first.neighbor(cell, direction) == second.neighbor(cell, direction)
-    })
-      and every other: Hex {
-        first.neighbors(cell).has(other) == second.neighbors(cell).has(other)
-      }
+    first.agrees_on_neighbors(second, cell)
   }
 
   every_hexagon_wraps_the_same_way(a, center, radius)
   every_hexagon_wraps_the_same_way(b, center, radius)
+  if a.wrapped(:all_edges) returns first and b.wrapped(:all_edges) returns second {
+    cells_and_places_settle_neighbors(first, second, cell)
+  }
+}
+
+// Whether a cell has the same neighbors in both shapes, each in the same direction.
+pub spec fn Shape.agrees_on_neighbors(self, other: Shape, cell: Hex) -> Bool {
+  (every direction: Direction {
+    @neighbor(cell, direction) == other.neighbor(cell, direction)
+  })
+    and every next: Hex {
+      @neighbors(cell).has(next) == other.neighbors(cell).has(next)
+    }
+}
+
+proof fn cells_and_places_settle_neighbors(first: Shape, second: Shape, cell: Hex) {
+  require every home: Hex { first.owns(home) == second.owns(home) }
+  require every a: Hex {
+    every b: Hex { first.is_same_place(a, b) == second.is_same_place(a, b) }
+  }
+
+  claim first.agrees_on_neighbors(second, cell)
+
+  prove every name: Hex { first.locate(name) == second.locate(name) } by {
+    if first.locate(name) is some(home) {
+      prove second.owns(home) and second.is_same_place(name, home)
+    }
+
+    if second.locate(name) is some(home) {
+      prove first.owns(home) and first.is_same_place(name, home)
+    }
+  }
+
+  prove every direction: Direction {
+    first.neighbor(cell, direction) == second.neighbor(cell, direction)
+  }
 }
 
 pub proof fn a_triangle_never_wraps(side: Int, pointing: Pointing, wrap: Wrap) {

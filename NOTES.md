@@ -1,10 +1,7 @@
 # Notes
 
 ## Open questions about the spec
-- **What if a wrapped map is resized to a shape that can't take its joins?** Examples are an odd
-  number of staggered rows with the top and bottom joined, a triangle, and a shape with no cells. The
-  ticket says that the same edges are joined, but rule 5 forbids it. Here the resize is refused with
-  the `WrapError` that `wrapped` gives, so that a round world never turns flat without a word.
+There are none.
 
 ## Rules that must always hold
 1. Every cell of my map has exactly one slot, and every slot belongs to a cell.
@@ -24,6 +21,8 @@
 11. When I resize my map, each of its cells either keeps its value or is reported to me as cut off,
     and never both.
 12. Two hexagons with the same cells, and all their edges joined, agree on every cell's neighbors.
+13. If I undo a shape's joins, and then join the edges that it told me were joined, I have the shape
+    that I began with.
 
 ## Other rules
 - A shape may have no cells, and then can't wrap. One with a negative size, more than 2^48 cells (the
@@ -70,3 +69,5 @@
 - A resize keeps which edges are joined, and not how: left and right stay left and right between
   staggered rows and columns, and all edges stay all edges between a rectangle and a hexagon. Joins
   that the new shape has replace the old ones, and aren't added to them.
+- A resize is refused if the new shape has no joins of its own and can't take the old map's, so that
+  a round world never turns flat without a word. It gives the `WrapError` that `wrapped` would.

@@ -42,7 +42,7 @@ A `Stagger` converts to and from a column and a row, by `from_hex` and `to_hex`.
 | Type | What it is | Its calls |
 |-|-|-|
 | `Hex` | A cell of the endless plane | `plus`, `minus`, `step`, `length`, `distance_to`, `neighbors`, `ring`, `spiral`, `line_to`, `rotated`, `mirrored` |
-| `Shape` | A map's outline | Made by `rectangle`, `triangle`, `hexagon`, `of_rows` and `wrapped`. It has `size`, `has`, `locate`, `slot_of`, `cell_at`, `cells`, `each`, `neighbor`, `neighbors`, `distance`, `offset_between`, `ring`, `spiral`, `line`. With a layout, it's also made by `covering`, and has `cell_under`, `bounds`, `counts`, `circle` |
+| `Shape` | A map's outline | Made by `rectangle`, `triangle`, `hexagon`, `of_rows`, `wrapped` and `unwrapped`. It has `is_wrapped`, `joined_edges`, `size`, `has`, `locate`, `slot_of`, `cell_at`, `cells`, `each`, `neighbor`, `neighbors`, `distance`, `offset_between`, `ring`, `spiral`, `line`. With a layout, it's also made by `covering`, and has `cell_under`, `bounds`, `counts`, `circle` |
 | `Grid<T>` | A value for each cell of a shape | Made by `filled`, `filled_by` and `of_values`. It has `shape`, `get`, `set`, `values`, `each`, `map`, `resized`, `copy_region`, `copy_around`, `stamp`, `bin` |
 | `Region<T>` | Values at offsets from an anchor | Made by `new`, `filled` or a grid. It has `size`, `offsets`, `get`, `set`, `each`, `rotated`, `mirrored` |
 | `Layout` | Where the cells are drawn | Made by `new` and `regular`. It has `tops`, `width`, `height`, `origin`, `center`, `corners`, `cell_under` |
@@ -73,6 +73,10 @@ Rows form a parallelogram if they're all the same length, and each is half a cel
 the one above, whether left or right. It wraps along that slant. But two such rows are also a
 rectangle, and wrap straight down.
 
+`joined_edges` gives `:left_right`, `:top_bottom` or `:all_edges`, just as you passed it to `wrapped`,
+or none if no edges are joined. `unwrapped` gives the shape without its joins, with the same cells in
+the same slots, and never fails.
+
 ## Resizing
 `resized` takes a new shape, of any kind, and a value for new cells. It gives a new grid, and the
 cells that were cut off. The old grid stays as it was.
@@ -95,9 +99,28 @@ fn main() {
   of its own, it has those instead.
 - **It fails with a `WrapError`** if the new shape can't take the old map's joins, by the table above.
   So a map whose top and bottom are joined can't get an odd number of staggered rows, and no wrapped
-  map can become empty. Pass a shape with other joins, or first put the map's `values()` in an
-  unwrapped shape with `Grid.of_values`.
+  map can become empty.
 - Its time is in proportion to the cells and rows of the two maps.
+
+To get past a refused resize, pass a shape with other joins, or undo the map's joins first.
+
+```stet
+import local/hexgrid { Grid, Shape }
+
+fn main() {
+  world = Grid<Int>.of_values(Shape.rectangle(3, 2).wrapped(:all_edges), [1, 2, 3, 4, 5, 6])
+  taller = Shape.rectangle(3, 3)
+
+  (map, _) = world.resized(taller, 0) catch refusal {
+    // An editor would ask first. Here the edges are "all_edges".
+    if world.shape.joined_edges() is some(edges) { Console.print("Unjoining {edges}: {refusal}") }
+    flat = Grid<Int>.of_values(world.shape.unwrapped(), world.values())
+    flat.resized(taller, 0)
+  }
+
+  Console.print("{map.values()}")  // [1, 2, 3, 4, 5, 6, 0, 0, 0]
+}
+```
 
 ## Points
 This is a binned chart, from raw points to the corners to draw.
@@ -172,6 +195,8 @@ widths and heights of zero.
   columns wide and its sides are joined, columns -8, 8 and 16 are all column 0.
 - Every hexagon of radius n wraps the same way, however it was made, and repeats by (2n + 1, -n). So
   two with the same cells, and all their edges joined, agree on every cell's neighbors.
+- `joined_edges` gives the joins that were asked for. `unwrapped` keeps each cell in its slot, never
+  panics, and leaves a shape without joins as it is. Joining those edges again restores the shape.
 
 **Neighbors, distances, rings and lines**, in every shape and across every joined edge
 - A cell's neighbors are the cells at distance 1, each listed once, and being a neighbor is mutual.

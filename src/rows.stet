@@ -42,7 +42,7 @@ internal type Rows {
   pub readonly spans: List<Span>,
   pub readonly size: Count,
 }
-  claim are_packed(@spans, @size)
+  claim are_packed(@spans, @size) and is_in_range(@top, @spans.size)
 
 Rows is Equal
 

@@ -1,4 +1,5 @@
 import ./rows { Row }
+import ./sample_layouts { cover_c }
 import ./samples { all_samples, all_shapes, open_shapes }
 import ./shape { Shape }
 import ./stagger { Stagger, Staggered }
@@ -166,6 +167,25 @@ test "wrapping again replaces the old joins" {
 test "old joins don't excuse a wrap that would be refused" {
   expect Shape.hexagon(2).wrapped(:all_edges).wrapped(:left_right) fails :unequal_edges
   expect Shape.rectangle(4, 3).wrapped(:left_right).wrapped(:all_edges) fails :misaligned_edges
+}
+
+test "a shape that's kept by columns tells its joins in the terms that they were asked in" {
+  plain = Shape.rectangle(4, 3, :odd_columns)
+  tube = plain.wrapped(:left_right)
+  rejoined = tube.wrapped(:top_bottom)
+  expect plain.joined_edges() is none
+  expect tube.joined_edges() == :left_right and rejoined.joined_edges() == :top_bottom
+  expect rejoined.unwrapped() == plain
+  expect cover_c().wrapped(:all_edges).joined_edges() == :all_edges
+}
+
+test "every shape tells which joins it was given, and can undo them" {
+  wrap = each(Wrap.all)
+  for plain in open_shapes() {
+    expect plain.joined_edges() is none and plain.unwrapped() == plain
+    shape = plain.wrapped(wrap) catch _ { continue }
+    expect shape.joined_edges() == wrap and shape.unwrapped() == plain
+  }
 }
 
 type Outcome = joined(Shape) | refused(WrapError)

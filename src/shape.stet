@@ -21,6 +21,7 @@ import ./tiling { Run, Tiling }
 // way. The swap is a mirror, which leaves distances and neighbors as they were.
 pub type Shape { rows: Rows, is_by_columns: Bool = false, seams: Seams = :open }
   claim @seams.fit(@rows)
+  claim if @seams.wrap() is some(wrap) { can_join(@rows, wrap) and @seams.join(@rows, wrap) }
   claim if @seams is :hexagonal(honeycomb) { honeycomb.is_mirrored == @is_by_columns }
 
 Shape is Equal
@@ -107,8 +108,9 @@ pub fn Shape.of_rows(rows: [Row], top: Int = 0) -> Shape fails ShapeError {
 // Returns this shape with the given edges joined, in place of any that were. Every lookup in it
 // then accepts a cell beyond those edges, as another name for the cell that it wraps to.
 pub fn Shape.wrapped(self, wrap: Wrap) -> Shape fails WrapError {
+  claim never panics
   claim succeeds == @can_wrap(wrap)
-  claim if succeeds { result.rows == @rows }
+  claim if succeeds { result.rows == @rows and result.joined_edges() == wrap }
   claim if succeeds {
     result.is_by_columns == @is_by_columns and result.seams.join(@rows, @wrap_of_rows(wrap))
   }
@@ -120,13 +122,29 @@ pub fn Shape.wrapped(self, wrap: Wrap) -> Shape fails WrapError {
   Shape { ..self, seams: Seams(@rows, @wrap_of_rows(wrap), @is_by_columns) }
 }
 
+// Returns this shape with no edges joined, and the same cells in the same slots.
+pub fn Shape.unwrapped(self) -> Shape {
+  claim never panics
+  claim result.joined_edges() is none and result.size() == @size()
+  claim every cell: Hex {
+    result.slot_of(cell) == if @owns(cell) { @slot_of(cell) } else { none }
+  }
+
+  claim @is_wrapped() or result == self
+
+  Shape { ..self, seams: :open }
+}
+
+// Says which edges are joined, as they were given to `wrapped`, or returns none if none are.
+pub fn Shape.joined_edges(self) -> Wrap? {
+  claim (result is not none) == @is_wrapped()
+
+  @wrap_of_rows(try @seams.wrap())
+}
+
 // Returns this shape with the same edges joined as the other has, unless it has joins of its own.
 internal fn Shape.wrapped_like(take self, other: Shape) -> Shape fails WrapError {
-  if not @is_wrapped() and other.seams.wrap() is some(wrap) {
-    @wrapped(other.wrap_of_rows(wrap))
-  } else {
-    self
-  }
+  if not @is_wrapped() and other.joined_edges() is some(wrap) { @wrapped(wrap) } else { self }
 }
 
 // Converts between the caller's edges and those of the rows, in either direction.

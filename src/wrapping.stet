@@ -137,3 +137,10 @@ pub proof fn a_triangle_never_wraps(side: Int, pointing: Pointing, wrap: Wrap) {
 
   claim if Shape.triangle(side, pointing) returns shape { not shape.can_wrap(wrap) }
 }
+
+pub proof fn undone_joins_can_be_made_again(shape: Shape) {
+  claim match shape.joined_edges() {
+    none => shape.unwrapped() == shape
+    some(wrap) => shape.unwrapped().wrapped(wrap) == shape
+  }
+}

@@ -24,8 +24,19 @@ test "the resized world in README.md" {
   expect map.get(Hex(-1, 0)) == 2
 
   // This is its advice for a shape that can't take the old joins.
-  flat = Grid<Int>.of_values(Shape.rectangle(3, 2), world.values())
+  flat = Grid<Int>.of_values(world.shape.unwrapped(), world.values())
   expect flat.resized(Shape.triangle(2), 0).0.values() == [1, 2, 4]
+}
+
+test "the way past a refused resize in README.md" {
+  world = Grid<Int>.of_values(Shape.rectangle(3, 2).wrapped(:all_edges), [1, 2, 3, 4, 5, 6])
+  taller = Shape.rectangle(3, 3)
+  expect world.resized(taller, 0) fails :misaligned_edges
+  expect world.shape.joined_edges() is some(edges) and "{edges}" == "all_edges"
+
+  flat = Grid<Int>.of_values(world.shape.unwrapped(), world.values())
+  (map, _) = flat.resized(taller, 0)
+  expect map.values() == [1, 2, 3, 4, 5, 6, 0, 0, 0] and map.get(Hex(3, 0)) is none
 }
 
 test "the binned chart in README.md" {

@@ -1,5 +1,5 @@
 // Reads the reasons that refused wraps give, through the package's public names.
-import hexgrid { Grid, Row, Shape, Wrap, WrapError }
+import hexgrid { Bounds, Grid, Layout, Point, Row, Shape, Stagger, Tops, Wrap, WrapError }
 import ../src/sample_layouts { cover_c }
 
 const hexagon_rule = "a hexagon only wraps with all its edges joined"
@@ -26,4 +26,78 @@ test "two rows that don't line up aren't called an odd number" {
   shape = Shape.of_rows([0, 5].map(start => Row { start, length: 3 }))
   expect refusal(() => shape.wrapped(:top_bottom))
     == "the edges can't be joined, as their cells don't line up"
+}
+
+// The plain version, which goes by the cells alone. A single cell doesn't count.
+fn is_hexagon(shape: Shape) -> Bool {
+  center = shape.cell_at(shape.size() / 2) else return false
+  cells = shape.cells()
+  radius = center.distance_to(cells[0])
+  radius > 0 and Set.of(cells) == Set.of(center.spiral(radius))
+}
+
+// Checks that each refusal is true of the shape, which has this many staggered rows or columns.
+fn expect_true_reasons(shape: Shape, lines: Int) {
+  for wrap in Wrap.all {
+    message = refusal(() => shape.wrapped(wrap)) else continue
+    expect message.contains(hexagon_rule) == is_hexagon(shape)
+    if message.contains("odd") { expect lines % 2 == 1 and not is_hexagon(shape) }
+
+    // Someone who did ask for all the edges needs to be told more than that.
+    if wrap is :all_edges { expect message != hexagon_rule }
+
+    world = Grid.filled(Shape.rectangle(2, 2).wrapped(wrap), 0)
+    expect refusal(() => world.resized(shape.unwrapped(), 0)) == message
+  }
+}
+
+type Small = Int where -3 <= it <= 3
+type Runs = List<(Small, Small)> where it.size <= 6
+
+test "any custom rows are refused for a true reason" (runs: Runs) {
+  rows = runs.map(((start, length)) => Row { start, length: length.abs() })
+  expect_true_reasons(Shape.of_rows(rows), rows.size)
+  expect_true_reasons(Shape.of_rows(rows.map(row => Row { ..row, length: 3 })), rows.size)
+}
+
+test "rows that spell a hexagon, or nearly do, are refused for a true reason" {
+  radius = each(0..=3)
+  empty = Row { start: 7, length: 0 }
+  hexagon = List.filled_by(2 * radius + 1, index => Row {
+    start: 5 - min(index, radius),
+    length: 2 * radius + 1 - (index - radius).abs(),
+  })
+
+  rows = List.filled(each(0..=2), empty) + hexagon + List.filled(each(0..=2), empty)
+  expect_true_reasons(Shape.of_rows(rows, -9), rows.size)
+  for index, row in rows {
+    expect_true_reasons(Shape.of_rows(rows[..index], -9), index)
+    for (moved, grown) in [(1, 0), (-1, 0), (0, 1), (0, -row.length)] {
+      var changed = copy rows
+      changed[index] = Row { start: row.start + moved, length: row.length + grown }
+      expect_true_reasons(Shape.of_rows(changed, -9), rows.size)
+    }
+  }
+}
+
+test "a hexagon that's already wrapped is refused for a true reason" {
+  radius = each(0..=5)
+  expect_true_reasons(Shape.hexagon(radius).wrapped(:all_edges), 2 * radius + 1)
+}
+
+test "any small cover is refused for a true reason" {
+  layout = Layout.regular(each(Tops.all), 10.0)
+  for x in 0..30 {
+    for y in 0..30 {
+      shape = Shape.covering(layout, Bounds(Point(F64(-x), F64(-y)), Point(F64(x), F64(y))))
+      lines = Set.of(shape.cells().map(cell => if layout.tops is :flat { cell.q } else { cell.r }))
+      expect_true_reasons(shape, lines.size)
+    }
+  }
+}
+
+test "a rectangle with an odd number of staggered rows or columns is told so" {
+  shape = Shape.rectangle(3, 5, each(Stagger.all))
+  expect refusal(() => shape.wrapped(:all_edges)) is some(message)
+    and message.contains("an odd number of staggered rows or columns")
 }

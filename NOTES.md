@@ -1,7 +1,10 @@
 # Notes
 
 ## Open questions about the spec
-There are none.
+- **Are custom rows a hexagon if they spell one, with empty rows above or below it?** Every hexagon
+  should wrap, however it was made, but an empty row at the top or the bottom stops any wrap, and
+  which shapes can wrap isn't to change. Here such rows are refused, with a message that gives both
+  the rule for hexagons and the empty rows.
 
 ## Rules that must always hold
 1. Every cell of my map has exactly one slot, and every slot belongs to a cell.
@@ -42,6 +45,9 @@ There are none.
 - A hexagon can wrap in two ways, which are mirror images. Here one of radius n repeats by
   (2n + 1, -n), however it was made, so a step east from its east corner arrives at its southwest
   corner.
+- Whenever a hexagon of radius 1 or more is refused a wrap, in a resize too, the message says that a
+  hexagon only wraps with all its edges joined. A message only suggests an odd number of staggered
+  rows or columns if that number is odd.
 - Wrapping a shape again replaces its joins.
 - Distances and lines go as the crow flies. A line across a bay in custom rows leaves out the cells
   that are off the map, so it has fewer than `distance + 1`.

@@ -73,6 +73,17 @@ Rows form a parallelogram if they're all the same length, and each is half a cel
 the one above, whether left or right. It wraps along that slant. But two such rows are also a
 rectangle, and wrap straight down.
 
+The `WrapError` says why a wrap was refused.
+
+| Case | Why |
+|-|-|
+| `:no_cells` | The shape has no cells |
+| `:hexagon_needs_all_edges` | A hexagon of radius 1 or more only wraps with all its edges joined |
+| `:hexagon_has_empty_rows` | Custom rows spell such a hexagon, but have an empty row above or below it |
+| `:unequal_edges` | The rows that would be joined differ in length, or are empty |
+| `:misaligned_edges` | The edges don't line up, and the number of staggered rows or columns is odd |
+| `:offset_edges` | They don't line up, though that number is even |
+
 `joined_edges` gives `:left_right`, `:top_bottom` or `:all_edges`, just as you passed it to `wrapped`,
 or none if no edges are joined. `unwrapped` gives the shape without its joins, with the same cells in
 the same slots, and never fails.
@@ -260,7 +271,8 @@ tiny part of a cell is tested, and not proved.
   refused, and ends the program.
 
 ## What's only tested
-- Which sizes a rectangle, a triangle or a hexagon accepts, and which failure a refused call gives.
+- Which sizes a rectangle, a triangle or a hexagon accepts, and which failure and message a refused
+  call gives.
 - The order of the cells in a ring, a spiral, a region, a list of neighbors or a stamp's report.
 - Which cell a line takes in a tie if both are on the map, and that it's the same in both directions.
 - Which of two equally short ways around a wrapped map is taken.

@@ -10,23 +10,30 @@ import ./rows { Count, Rows, limit }
 internal data Honeycomb { center: Hex, radius: Count, is_mirrored: Bool }
   where -limit <= center.q <= limit and -limit <= center.r <= limit
 
-// Returns none unless the rows are a hexagon, which may be centered anywhere.
+// Returns none unless the cells are a hexagon, which may be centered anywhere. There may be empty
+// rows above and below it.
 internal fn Honeycomb.of(rows: Rows, is_mirrored: Bool) -> Honeycomb? {
-  claim (result is not none) == is_hexagon(rows)
+  claim is_hexagon(rows) == (result is some(honeycomb) and honeycomb.fills(rows))
   claim if result is some(honeycomb) {
-    honeycomb.fits(rows) and honeycomb.is_mirrored == is_mirrored
+    honeycomb.fits(rows) == honeycomb.fills(rows) and honeycomb.is_mirrored == is_mirrored
   }
 
-  if rows.spans.size % 2 == 0 { return none }
-  radius = rows.spans.size / 2
-  center = Hex(rows.spans[0].start, rows.top + radius)
-  for index, span in rows.spans {
+  first = try rows.spans.find_where(span => span.length > 0)
+  last = try rows.spans.find_last_where(span => span.length > 0)
+  spans = rows.spans[first..=last]
+  if spans.size % 2 == 0 { return none }
+  radius = spans.size / 2
+  center = Hex(spans[0].start, rows.top + first + radius)
+  for index, span in spans {
     if span.start != center.q - min(index, radius) { return none }
-    if span.length != rows.spans.size - (index - radius).abs() { return none }
+    if span.length != spans.size - (index - radius).abs() { return none }
   }
 
   Honeycomb { center, radius, is_mirrored }
 }
+
+// Whether the rows that it was found in have no empty ones.
+internal fn Honeycomb.fills(self, rows: Rows) -> Bool { rows.spans.size == 2 * @radius + 1 }
 
 // Returns the cell of the hexagon that this one stands for.
 internal fn Honeycomb.fold(self, cell: Hex) -> Hex {

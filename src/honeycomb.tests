@@ -39,6 +39,6 @@ test "a hexagon with a row out of place doesn't wrap" {
 
 test "a hexagon wraps on all its sides or on none" {
   hexagon = Shape.hexagon(each(1..=5))
-  expect hexagon.wrapped(:left_right) fails :unequal_edges
-  expect hexagon.wrapped(:top_bottom) fails :misaligned_edges
+  expect hexagon.wrapped(:left_right) fails :hexagon_needs_all_edges
+  expect hexagon.wrapped(:top_bottom) fails :hexagon_needs_all_edges
 }

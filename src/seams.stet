@@ -12,7 +12,15 @@ import ./tiling { Tiling }
 // Says which edges of a map are joined.
 pub type Wrap = left_right | top_bottom | all_edges
 
-pub type WrapError = no_cells | unequal_edges | misaligned_edges
+// Edges whose cells don't line up are `misaligned_edges` if there's an odd number of staggered rows
+// or columns, and otherwise `offset_edges`. A hexagon of more than one cell has the last two cases.
+pub type WrapError =
+  | no_cells
+  | unequal_edges
+  | misaligned_edges
+  | offset_edges
+  | hexagon_needs_all_edges
+  | hexagon_has_empty_rows
 
 WrapError is Shown {
   fn text(self) -> Text {
@@ -20,6 +28,10 @@ WrapError is Shown {
       :no_cells => "a shape with no cells has no edges to join"
       :unequal_edges => "the edges can't be joined, as the rows differ in length"
       :misaligned_edges => "the edges can't be joined, as their cells don't line up (an odd number of staggered rows or columns?)"
+      :offset_edges => "the edges can't be joined, as their cells don't line up"
+      :hexagon_needs_all_edges => "a hexagon only wraps with all its edges joined"
+      :hexagon_has_empty_rows =>
+        "a hexagon only wraps with all its edges joined, and with no empty row above or below it"
     }
   }
 }
@@ -36,8 +48,14 @@ internal fn Seams.new(rows: Rows, wrap: Wrap, is_mirrored: Bool) -> Seams fails 
   claim if succeeds { result.fit(rows) and result.join(rows, wrap) }
 
   if rows.size == 0 { fail :no_cells }
-  if wrap is :all_edges and Honeycomb.of(rows, is_mirrored) is some(honeycomb) {
-    return :hexagonal(honeycomb)
+  if Honeycomb.of(rows, is_mirrored) is some(honeycomb) {
+    if wrap is :all_edges and honeycomb.fills(rows) { return :hexagonal(honeycomb) }
+
+    // A single cell is also a rectangle, so it's judged as one.
+    if honeycomb.radius > 0 {
+      if not honeycomb.fills(rows) { fail :hexagon_has_empty_rows }
+      fail :hexagon_needs_all_edges
+    }
   }
 
   :straight(Straight {
@@ -69,6 +87,7 @@ fn vertical_shift(rows: Rows) -> Coordinate fails WrapError {
     if every index, span in rows.spans { span.start == first.start - index } { return -height }
   }
 
+  if height % 2 == 0 { fail :offset_edges }
   fail :misaligned_edges
 }
 

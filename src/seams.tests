@@ -165,7 +165,7 @@ test "wrapping again replaces the old joins" {
 }
 
 test "old joins don't excuse a wrap that would be refused" {
-  expect Shape.hexagon(2).wrapped(:all_edges).wrapped(:left_right) fails :unequal_edges
+  expect Shape.hexagon(2).wrapped(:all_edges).wrapped(:left_right) fails :hexagon_needs_all_edges
   expect Shape.rectangle(4, 3).wrapped(:left_right).wrapped(:all_edges) fails :misaligned_edges
 }
 

@@ -89,7 +89,8 @@ test "a resize is refused if the joined edges would no longer meet" {
 
   tube = numbered(map_w())
   expect tube.resized(Shape.rectangle(3, 2, :odd_columns), 0) fails :misaligned_edges
-  expect tube.resized(each(Shape.triangle(3), Shape.hexagon(1)), 0) fails :unequal_edges
+  expect tube.resized(Shape.triangle(3), 0) fails :unequal_edges
+  expect tube.resized(Shape.hexagon(1), 0) fails :hexagon_needs_all_edges
   expect tube.resized(Shape.rectangle(0, 0), 0) fails :no_cells
 }
 

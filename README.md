@@ -56,6 +56,17 @@ A lookup takes constant time. Beside its values, a grid keeps three numbers for 
 and memory that a map's ring, spiral or line takes are limited by its number of cells, however large
 the radius is or however far apart the ends are.
 
+## Equality
+Two **shapes** are equal if they have the same cells and the same edges joined, and their slots both
+go by rows or both by columns. Slots go by columns in a rectangle of staggered columns and in a cover
+with flat tops, so such a cover never equals a `Shape.hexagon`. Custom rows also need the same `top`
+and the same empty rows, each with the same `start`. To compare just the cells, use
+`Set.of(a.cells()) == Set.of(b.cells())`.
+
+Two **regions** are equal if they have equal values at the same offsets, in whatever order those were
+set. A stamp goes in that order, so equal regions may report their cells in different orders, and may
+write different values where a stamp wraps onto itself.
+
 ## Wraparound
 `wrapped` fails unless the table allows it. A single cell counts as both a rectangle and a hexagon,
 and a shape with no cells can't wrap. One from `covering` counts as custom rows, which are on their

@@ -3,6 +3,7 @@ import hexgrid {
   Bounds, BoxError, CircleError, Direction, Grid, Hex, Layout, LayoutError, OffMap, Offset, Point,
   Region, Row, Shape, ShapeError, Stagger, Staggered, Unbinned, WrapError, WrongCount,
 }
+import ../src/sample_layouts { cover_c }
 
 test "the example in README.md" {
   shape = Shape.rectangle(8, 6, :odd_rows).wrapped(:left_right)
@@ -78,6 +79,32 @@ test "shapes, grids and regions can be compared" {
   expect shape == Shape.hexagon(1) and shape != shape.wrapped(:all_edges)
   expect Grid.filled(shape, 0).copy_around(Hex(0, 0), 1) == Region.filled(shape.cells(), 0)
   expect Grid.filled(shape, 0) != Grid.filled(shape, 1)
+}
+
+test "shapes with the same cells are equal unless their slots or their empty rows differ" {
+  expect Shape.triangle(1) == Shape.hexagon(0)
+  expect Shape.rectangle(1, 1, :odd_columns) != Shape.hexagon(0)
+  expect cover_c() != Shape.hexagon(2)
+  expect Set.of(cover_c().cells()) == Set.of(Shape.hexagon(2).cells())
+
+  cell = Row { start: 0, length: 1 }
+  gap = Row { start: 0, length: 0 }
+  expect Shape.of_rows([cell]) == Shape.hexagon(0)
+  expect Shape.of_rows([cell, gap]) != Shape.of_rows([cell])
+  expect Shape.of_rows([cell, gap, cell]) != Shape.of_rows([cell, Row { ..gap, start: 5 }, cell])
+  expect Shape.of_rows([], 1) != Shape.of_rows([], 0)
+}
+
+test "regions are equal in any order, though a stamp that wraps onto itself goes by it" {
+  var a = Region.filled([Hex(0, 0)], 1), b = Region.filled([Hex(2, 0)], 2)
+  a.set(Hex(2, 0), 2)
+  b.set(Hex(0, 0), 1)
+  expect a == b and a != Region.filled(a.offsets(), 1)
+
+  (region, written) = each((a, 1), (b, 2))
+  var map = Grid.filled(Shape.rectangle(2, 1).wrapped(:left_right), 0)
+  _ = map.stamp(Hex(0, 0), region)
+  expect map.values() == [written, 0]
 }
 
 test "a large wrapped map has no open edge" {

@@ -242,9 +242,7 @@ proof fn remainder_is_near(n: Int, rise: Int, q: Int, r: Int, x: Int, y: Int) {
   // These are what rounding left of x and y, times the area.
   u = q * (long - rise) - r * rise - x * area
   v = r * long + q * rise - y * area
-  prove -area <= 2 * u <= area and -area <= 2 * v <= area
-  prove area * left_q == u * long + v * rise
-  prove area * left_r == v * (long - rise) - u * rise
+  prove -area <= 2 * u <= area and -area <= 2 * v <= area  // Each is at most a half.
   halves_are_short(left_q, area, u, long, v, rise)
   halves_are_short(left_r, area, -u, rise, v, long - rise)
   halves_are_short(left_q + left_r, area, u, long - rise, v, long)

@@ -72,7 +72,6 @@ pub proof fn every_hexagon_wraps_the_same_way(plain: Shape, center: Hex, radius:
     mirrored.mirrors(usual, a.r - b.r, a.q - b.q)
   }
 
-  prove every cell: Hex { plain.rows.holds(cell) == plain.owns(plain.swapped(cell)) }
   a_hexagon_settles_its_rows(plain.rows, plain.swapped(center), radius)
   prove if plain.can_wrap(:all_edges) {
     plain.rows.spans.size == 2 * radius + 1 and is_hexagon(plain.rows)

@@ -215,8 +215,8 @@ widths and heights of zero.
   no others, and they meet cell for cell. With all of them joined, no cell is off the map.
 - Going around the map any number of times leads back to the same cell. So if a rectangle is 8
   columns wide and its sides are joined, columns -8, 8 and 16 are all column 0.
-- Every hexagon of radius n wraps the same way, however it was made, and repeats by (2n + 1, -n). So
-  two with the same cells, and all their edges joined, agree on every cell's neighbors.
+- With all its edges joined, a hexagon of radius n repeats by (2n + 1, -n), however it was made. So
+  two such hexagons with the same cells agree on every cell's neighbors.
 - `joined_edges` gives the joins that were asked for. `unwrapped` keeps each cell in its slot, never
   panics, and leaves a shape without joins as it is. Joining those edges again restores the shape.
 
@@ -287,6 +287,7 @@ tiny part of a cell is tested, and not proved.
 - The order of the cells in a ring, a spiral, a region, a list of neighbors or a stamp's report.
 - Which cell a line takes in a tie if both are on the map, and that it's the same in both directions.
 - Which of two equally short ways around a wrapped map is taken.
+- Which shapes are equal, and which regions.
 - What `each` passes to its closure.
 - That a resize is quick.
 - That a huge shape is refused, and a wide bay is crossed, in little memory.

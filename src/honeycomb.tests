@@ -1,5 +1,5 @@
 import ./rows { Row }
-import ./sample_layouts { cover_c, small_cover }
+import ./samples { column_hexagon_of_19, column_hexagon_of_7 }
 import ./shape { Shape }
 
 test "every copy of a hexagon stands for the original, cell for cell" {
@@ -24,11 +24,11 @@ test "custom rows that spell a hexagon wrap around their own center" {
 }
 
 test "a cover with flat tops that's a hexagon wraps as any other does" {
-  shape = cover_c().wrapped(:all_edges)
+  shape = column_hexagon_of_19().wrapped(:all_edges)
   expect shape.neighbor(Hex(2, 0), :east) == Hex(-2, 2)
   expect shape.neighbors(Hex(2, 0)).has(Hex(-2, 1))
 
-  small = small_cover().wrapped(:all_edges)
+  small = column_hexagon_of_7().wrapped(:all_edges)
   expect small.size() == 7 and small.neighbor(Hex(1, 0), :east) == Hex(-1, 1)
 }
 

@@ -1,14 +1,14 @@
-import ./sample_layouts { all_layouts, layout_f, layout_p, points }
+import ./sample_layouts { all_layouts, pointed_4_by_8, points, shifted_flat_8_by_4 }
 
 test "a pointed cell's corners go clockwise from the top" {
-  expect layout_p().center(Hex(2, -1)) == Point(6.0, -6.0)
-  expect layout_p().corners(Hex(2, -1))[..]
+  expect pointed_4_by_8().center(Hex(2, -1)) == Point(6.0, -6.0)
+  expect pointed_4_by_8().corners(Hex(2, -1))[..]
     == points([(6.0, -10.0), (8.0, -8.0), (8.0, -4.0), (6.0, -2.0), (4.0, -4.0), (4.0, -8.0)])
 }
 
 test "a flat cell's corners go clockwise from the right" {
-  expect layout_f().center(Hex(1, 1)) == Point(106.0, 56.0)
-  expect layout_f().corners(Hex(1, 1))[..] == points([
+  expect shifted_flat_8_by_4().center(Hex(1, 1)) == Point(106.0, 56.0)
+  expect shifted_flat_8_by_4().corners(Hex(1, 1))[..] == points([
     (110.0, 56.0),
     (108.0, 58.0),
     (104.0, 58.0),
@@ -66,14 +66,14 @@ test "the farthest cells have finite corners" {
 }
 
 test "a point is in the hexagon that contains it, and a tie goes to the greater r and then q" {
-  expect layout_p().cell_under(Point(1.5, 2.25)) == Hex(0, 0)
-  expect layout_p().cell_under(Point(1.5, 2.75)) == Hex(0, 1)
-  expect layout_p().cell_under(Point(2.0, 0.0)) == Hex(1, 0)
-  expect layout_p().cell_under(Point(-2.0, 0.0)) == Hex(0, 0)
-  expect layout_p().cell_under(Point(-1.0, -3.0)) == Hex(0, 0)
-  expect layout_p().cell_under(Point(0.0, 4.0)) == Hex(0, 1)
-  expect layout_p().cell_under(Point(0.0, -4.0)) == Hex(0, 0)
-  expect layout_f().cell_under(Point(104.0, 50.0)) == Hex(1, 0)
+  expect pointed_4_by_8().cell_under(Point(1.5, 2.25)) == Hex(0, 0)
+  expect pointed_4_by_8().cell_under(Point(1.5, 2.75)) == Hex(0, 1)
+  expect pointed_4_by_8().cell_under(Point(2.0, 0.0)) == Hex(1, 0)
+  expect pointed_4_by_8().cell_under(Point(-2.0, 0.0)) == Hex(0, 0)
+  expect pointed_4_by_8().cell_under(Point(-1.0, -3.0)) == Hex(0, 0)
+  expect pointed_4_by_8().cell_under(Point(0.0, 4.0)) == Hex(0, 1)
+  expect pointed_4_by_8().cell_under(Point(0.0, -4.0)) == Hex(0, 0)
+  expect shifted_flat_8_by_4().cell_under(Point(104.0, 50.0)) == Hex(1, 0)
 }
 
 // Whether a point is to the right of each edge or on it, going clockwise. It's exact for whole
@@ -102,8 +102,8 @@ test "every whole pixel is in the cell that its corners say, ties included" {
 }
 
 test "a point that's barely off an edge isn't taken for a tie" {
-  expect layout_p().cell_under(Point(2.0 - 1e-15, 0.0)) == Hex(0, 0)
-  expect layout_p().cell_under(Point(1.0, 3.0 - 1e-15)) == Hex(0, 0)
+  expect pointed_4_by_8().cell_under(Point(2.0 - 1e-15, 0.0)) == Hex(0, 0)
+  expect pointed_4_by_8().cell_under(Point(1.0, 3.0 - 1e-15)) == Hex(0, 0)
 }
 
 type FarOut = Int where -600_000_000_000 <= it <= 600_000_000_000
@@ -122,10 +122,10 @@ test "a cell has its center, and the points just inside its corners" (q: FarOut,
 
 test "a point is usable if it's finite and within 10^12 cells of the origin" {
   for point in points([(F64.nan(), 0.0), (0.0, F64.infinity()), (1e300, 0.0)]) {
-    expect layout_p().cell_under(point) is none
+    expect pointed_4_by_8().cell_under(point) is none
   }
 
-  expect layout_p().cell_under(Point(4e9, 0.0)) == Hex(1_000_000_000, 0)
+  expect pointed_4_by_8().cell_under(Point(4e9, 0.0)) == Hex(1_000_000_000, 0)
   layout = Layout(each(Tops.all), 4.0, 8.0, Point(100.0, 50.0))
   sign = each(-1.0, 1.0)
   expect layout.cell_under(Point(100.0 + sign * 4e12, 50.0 + sign * 8e12)) is not none

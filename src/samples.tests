@@ -1,11 +1,25 @@
 // Small shapes of every kind, for tests that try them all, and a plain model of how they wrap.
 
 import ./hex { Hex }
+import ./layout { Bounds, Layout, Point }
 import ./rows { Row }
-import ./sample_layouts { cover_c, small_cover }
 import ./seams { Wrap }
 import ./shape { Shape }
 import ./stagger { Stagger, Staggered }
+
+pub fn three_by_two() -> Shape { Shape.rectangle(3, 2, :odd_rows) }
+
+pub fn three_by_two_tube() -> Shape { three_by_two().wrapped(:left_right) }
+
+// These have the cells of a hexagon around (0, 0), but they're covers with flat tops, so their
+// slots go by columns.
+pub fn column_hexagon_of_7() -> Shape { flat_cover(6.0, 9.0) }
+
+pub fn column_hexagon_of_19() -> Shape { flat_cover(20.0, 26.0) }
+
+fn flat_cover(x: F64, y: F64) -> Shape {
+  Shape.covering(Layout.regular(:flat, 10.0), Bounds(Point(-x, -y), Point(x, y)))
+}
 
 // A shape, with the offsets by which it repeats. They're written out here, so that the model
 // doesn't learn them from the code that it checks.
@@ -81,8 +95,8 @@ fn outlines() -> List<Outline> {
     Outline { shape: comb },
     Outline { shape: islands, across: Hex(2, 0), down: Hex(-2, 4) },
     Outline { shape: distant_hexagon() },
-    Outline { shape: small_cover() },
-    Outline { shape: cover_c() },
+    Outline { shape: column_hexagon_of_7() },
+    Outline { shape: column_hexagon_of_19() },
   ]
 }
 
@@ -119,7 +133,11 @@ pub fn all_samples() -> List<Sample> {
 
   for radius in 0..=4 { samples.push(honeycomb(Shape.hexagon(radius), radius)) }
   for stagger in Stagger.all { samples.push(honeycomb(Shape.rectangle(1, 1, stagger), 0)) }
-  samples + [honeycomb(distant_hexagon(), 1), honeycomb(small_cover(), 1), honeycomb(cover_c(), 2)]
+  samples + [
+    honeycomb(distant_hexagon(), 1),
+    honeycomb(column_hexagon_of_7(), 1),
+    honeycomb(column_hexagon_of_19(), 2),
+  ]
 }
 
 fn joined(shape: Shape, wrap: Wrap, periods: [Hex]) -> Sample {

@@ -1,6 +1,5 @@
 import ./rows { Row }
-import ./sample_layouts { cover_c }
-import ./samples { all_samples, all_shapes, open_shapes }
+import ./samples { all_samples, all_shapes, column_hexagon_of_19, open_shapes }
 import ./shape { Shape }
 import ./stagger { Stagger, Staggered }
 
@@ -176,7 +175,7 @@ test "a shape that's kept by columns tells its joins in the terms that they were
   expect plain.joined_edges() is none
   expect tube.joined_edges() == :left_right and rejoined.joined_edges() == :top_bottom
   expect rejoined.unwrapped() == plain
-  expect cover_c().wrapped(:all_edges).joined_edges() == :all_edges
+  expect column_hexagon_of_19().wrapped(:all_edges).joined_edges() == :all_edges
 }
 
 test "every shape tells which joins it was given, and can undo them" {

@@ -1,27 +1,27 @@
 // Lists circles, through the package's public names.
 import hexgrid { Hex, Layout, Point, Row, Shape, Stagger, Tops }
-import ../src/sample_layouts { all_layouts, layout_p, map_m, map_w }
-import ../src/samples { Sample, all_samples }
+import ../src/sample_layouts { all_layouts, pointed_4_by_8 }
+import ../src/samples { Sample, all_samples, three_by_two, three_by_two_tube }
 
 const zero = Point(0.0, 0.0)
 
 test "a circle crosses a joined edge, and lists its cells in the order of their slots" {
-  expect map_m().circle(layout_p(), zero, 7.0) == [Hex(0, 0), Hex(1, 0), Hex(0, 1)]
-  expect map_w().circle(layout_p(), zero, 7.0)
+  expect three_by_two().circle(pointed_4_by_8(), zero, 7.0) == [Hex(0, 0), Hex(1, 0), Hex(0, 1)]
+  expect three_by_two_tube().circle(pointed_4_by_8(), zero, 7.0)
     == [Hex(0, 0), Hex(1, 0), Hex(2, 0), Hex(0, 1), Hex(2, 1)]
 }
 
 test "a circle's center may be off the map, and its rim is part of it" {
-  expect map_m().circle(layout_p(), Point(-4.0, 0.0), 4.0) == [Hex(0, 0)]
-  expect map_m().circle(layout_p(), Point(-4.0, 0.0), 3.999999995).is_empty()
+  expect three_by_two().circle(pointed_4_by_8(), Point(-4.0, 0.0), 4.0) == [Hex(0, 0)]
+  expect three_by_two().circle(pointed_4_by_8(), Point(-4.0, 0.0), 3.999999995).is_empty()
 }
 
 test "a circle reaches a billionth of its distance further, and no more" {
   shape = Shape.hexagon(2)
-  expect shape.circle(layout_p(), zero, 3.999999999) == [Hex(-1, 0), Hex(0, 0), Hex(1, 0)]
-  expect shape.circle(layout_p(), zero, each(3.9999999, 0.0)) == [Hex(0, 0)]
-  expect shape.circle(layout_p(), zero, -1.0).is_empty()
-  expect shape.circle(layout_p(), Point(4.000000001, 0.0), 0.0).is_empty()
+  expect shape.circle(pointed_4_by_8(), zero, 3.999999999) == [Hex(-1, 0), Hex(0, 0), Hex(1, 0)]
+  expect shape.circle(pointed_4_by_8(), zero, each(3.9999999, 0.0)) == [Hex(0, 0)]
+  expect shape.circle(pointed_4_by_8(), zero, -1.0).is_empty()
+  expect shape.circle(pointed_4_by_8(), Point(4.000000001, 0.0), 0.0).is_empty()
 }
 
 // Returns the distance between two neighbors' centers, if the cells are regular.
@@ -50,15 +50,18 @@ test "a range of one cell reaches just the neighbors, across joined edges too" {
 
 test "a huge circle has each cell of a small map once" {
   distance = each(1e300, F64.max_value(), F64.infinity())
-  expect each(map_m(), map_w()).circle(layout_p(), zero, distance) == map_m().cells()
+  expect each(three_by_two(), three_by_two_tube()).circle(pointed_4_by_8(), zero, distance)
+    == three_by_two().cells()
 }
 
 test "a negative distance gives no cells, and NaN or an unusable point is refused" {
-  expect map_w().circle(layout_p(), zero, each(-1e-300, -F64.infinity())).is_empty()
-  expect map_w().circle(layout_p(), zero, -0.0) == [Hex(0, 0)]
-  expect map_w().circle(layout_p(), zero, F64.nan()) fails :nan_distance
+  tube = three_by_two_tube()
+  layout = pointed_4_by_8()
+  expect tube.circle(layout, zero, each(-1e-300, -F64.infinity())).is_empty()
+  expect tube.circle(layout, zero, -0.0) == [Hex(0, 0)]
+  expect tube.circle(layout, zero, F64.nan()) fails :nan_distance
   point = Point(each(F64.nan(), F64.infinity(), 1e300), 0.0)
-  expect map_w().circle(layout_p(), point, each(1.0, -1.0, F64.nan())) fails :unusable_point
+  expect tube.circle(layout, point, each(1.0, -1.0, F64.nan())) fails :unusable_point
 }
 
 test "on any map, no distance gives the cell at a center, and an endless one gives them all" {
@@ -192,7 +195,7 @@ test "a center that's a billion laps away gives the same circle" {
 
 test "an empty map has no cells in any circle" {
   shape = each(Shape.triangle(0), Shape.of_rows([Row { start: 0, length: 0 }]))
-  expect shape.circle(layout_p(), zero, each(0.0, 9.0, F64.infinity())).is_empty()
+  expect shape.circle(pointed_4_by_8(), zero, each(0.0, 9.0, F64.infinity())).is_empty()
 }
 
 test "a circle that fits between two columns is quick, however many rows it spans" {
@@ -227,6 +230,6 @@ test "a huge circle on a small map is quick, however far apart its cells are" {
   far = 1 << 47
   islands = Shape.of_rows([0, far, -far, -2].map(start => Row { start, length: 1 }))
   shape = each(islands, islands.wrapped(:top_bottom))
-  expect shape.circle(layout_p(), zero, 3.9 * F64(far)) == [Hex(0, 0), Hex(-2, 3)]
-  expect shape.circle(layout_p(), zero, 4.1 * F64(far)) == shape.cells()
+  expect shape.circle(pointed_4_by_8(), zero, 3.9 * F64(far)) == [Hex(0, 0), Hex(-2, 3)]
+  expect shape.circle(pointed_4_by_8(), zero, 4.1 * F64(far)) == shape.cells()
 }

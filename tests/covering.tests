@@ -1,21 +1,21 @@
 // Covers boxes, through the package's public names.
 import hexgrid { Bounds, BoxError, Hex, Layout, Point, Shape, ShapeError, Tops }
-import ../src/sample_layouts { all_layouts, layout_p }
+import ../src/sample_layouts { all_layouts, pointed_4_by_8 }
 
 fn box(left: F64, top: F64, right: F64, bottom: F64) -> Bounds {
   Bounds(Point(left, top), Point(right, bottom))
 }
 
 test "a box is covered by the cells that its points belong to" {
-  shape = Shape.covering(layout_p(), box(-1.0, -1.0, 5.0, 3.0))
+  shape = Shape.covering(pointed_4_by_8(), box(-1.0, -1.0, 5.0, 3.0))
   expect shape.cells() == [Hex(0, 0), Hex(1, 0), Hex(-1, 1), Hex(0, 1), Hex(1, 1)]
   expect not shape.is_wrapped()
-  expect Shape.covering(layout_p(), box(1.0, 1.0, 1.0, 1.0)).cells() == [Hex(0, 0)]
+  expect Shape.covering(pointed_4_by_8(), box(1.0, 1.0, 1.0, 1.0)).cells() == [Hex(0, 0)]
 }
 
 test "a cover has no empty row at its top or its bottom" {
   y = each(-3.0, 3.0)
-  expect Shape.covering(layout_p(), box(0.0, y, 0.0, y)) == Shape.rectangle(1, 1)
+  expect Shape.covering(pointed_4_by_8(), box(0.0, y, 0.0, y)) == Shape.rectangle(1, 1)
 }
 
 test "a cover with flat tops goes column by column" {
@@ -24,14 +24,14 @@ test "a cover with flat tops goes column by column" {
 }
 
 test "a box is refused if it's reversed, by however little" {
-  expect Shape.covering(layout_p(), box(5.0, 0.0, 4.0, 1.0)) fails BoxError.reversed
-  expect Shape.covering(layout_p(), box(0.0, 2e-300, 4.0, 1e-300)) fails BoxError.reversed
+  expect Shape.covering(pointed_4_by_8(), box(5.0, 0.0, 4.0, 1.0)) fails BoxError.reversed
+  expect Shape.covering(pointed_4_by_8(), box(0.0, 2e-300, 4.0, 1e-300)) fails BoxError.reversed
 }
 
 test "a box is refused if a corner is unusable" {
   far = each(F64.nan(), F64.infinity(), 1e300)
   bounds = each(box(-far, 0.0, 1.0, 1.0), box(0.0, 0.0, 1.0, far), box(far, 0.0, 1.0, 1.0))
-  expect Shape.covering(layout_p(), bounds) fails BoxError.unusable_corner
+  expect Shape.covering(pointed_4_by_8(), bounds) fails BoxError.unusable_corner
 }
 
 test "a box with too many cells is refused before its rows are built" {
@@ -43,8 +43,11 @@ test "a box with too many cells is refused before its rows are built" {
 test "a cover may have 2^48 cells, and no more" {
   // Each of the 512 rows has 2^39 cells, until the box reaches one more in every other row.
   right = F64(1 << 41) - 1.0
-  expect Shape.covering(layout_p(), box(3.0, 0.0, right + 0.5, 3066.0)).size() == 1 << 48
-  expect Shape.covering(layout_p(), box(3.0, 0.0, right + 1.0, 3066.0)) fails ShapeError.too_large
+  expect Shape.covering(pointed_4_by_8(), box(3.0, 0.0, right + 0.5, 3066.0)).size() == 1 << 48
+  expect Shape.covering(
+    pointed_4_by_8(),
+    box(3.0, 0.0, right + 1.0, 3066.0),
+  ) fails ShapeError.too_large
 }
 
 // A box and a hexagon whose corners are all whole pixels touch if some whole pixel is in both.

@@ -1,12 +1,12 @@
 // Puts maps in layouts, through the package's public names.
 import hexgrid { Bounds, Hex, Point, Row, Shape }
-import ../src/sample_layouts { all_layouts, layout_f, layout_p, map_m, map_w, points }
-import ../src/samples { all_samples, open_shapes }
+import ../src/sample_layouts { all_layouts, pointed_4_by_8, points, shifted_flat_8_by_4 }
+import ../src/samples { all_samples, open_shapes, three_by_two, three_by_two_tube }
 
 test "a point wraps beyond a joined edge, and has no cell beyond any other" {
-  expect map_m().cell_under(layout_p(), Point(12.0, 0.0)) is none
-  expect map_w().cell_under(layout_p(), Point(12.0, 0.0)) == Hex(0, 0)
-  expect map_w().cell_under(layout_p(), Point(0.0, -6.0)) is none
+  expect three_by_two().cell_under(pointed_4_by_8(), Point(12.0, 0.0)) is none
+  expect three_by_two_tube().cell_under(pointed_4_by_8(), Point(12.0, 0.0)) == Hex(0, 0)
+  expect three_by_two_tube().cell_under(pointed_4_by_8(), Point(0.0, -6.0)) is none
   for sample in all_samples() {
     for layout in all_layouts() {
       for cell in sample.cells {
@@ -18,25 +18,26 @@ test "a point wraps beyond a joined edge, and has no cell beyond any other" {
 }
 
 test "a point on the map's edge goes to the cell outside, if that one wins the tie" {
-  expect map_m().cell_under(layout_p(), Point(10.0, 0.0)) is none
-  expect map_m().cell_under(layout_p(), Point(-2.0, 0.0)) == Hex(0, 0)
+  expect three_by_two().cell_under(pointed_4_by_8(), Point(10.0, 0.0)) is none
+  expect three_by_two().cell_under(pointed_4_by_8(), Point(-2.0, 0.0)) == Hex(0, 0)
 }
 
 test "an unusable point has no cell, even on a wrapped map" {
   for point in points([(F64.nan(), 0.0), (0.0, F64.infinity()), (1e300, 0.0)]) {
-    expect map_w().cell_under(layout_p(), point) is none
+    expect three_by_two_tube().cell_under(pointed_4_by_8(), point) is none
   }
 }
 
 test "a map's bounds are the same whether or not it wraps" {
-  expect each(map_m(), map_w()).bounds(layout_p()) == Bounds(Point(-2.0, -4.0), Point(12.0, 10.0))
-  expect Shape.rectangle(3, 2, :odd_columns).bounds(layout_f())
+  expect each(three_by_two(), three_by_two_tube()).bounds(pointed_4_by_8())
+    == Bounds(Point(-2.0, -4.0), Point(12.0, 10.0))
+  expect Shape.rectangle(3, 2, :odd_columns).bounds(shifted_flat_8_by_4())
     == Bounds(Point(96.0, 48.0), Point(116.0, 58.0))
 }
 
 test "an empty map has no bounds" {
-  expect Shape.rectangle(0, 3).bounds(layout_p()) is none
-  expect Shape.of_rows([Row { start: 5, length: 0 }]).bounds(layout_p()) is none
+  expect Shape.rectangle(0, 3).bounds(pointed_4_by_8()) is none
+  expect Shape.of_rows([Row { start: 5, length: 0 }]).bounds(pointed_4_by_8()) is none
 }
 
 fn box_around(corners: [Point]) -> Bounds? {
@@ -54,4 +55,4 @@ test "the bounds are the smallest box around every corner" {
   }
 }
 
-expect Shape.rectangle(1 << 46, 2).bounds(layout_p())?.greatest == Point(F64(1 << 48), 10.0)
+expect Shape.rectangle(1 << 46, 2).bounds(pointed_4_by_8())?.greatest == Point(F64(1 << 48), 10.0)

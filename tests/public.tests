@@ -3,7 +3,7 @@ import hexgrid {
   Bounds, BoxError, CircleError, Direction, Grid, Hex, Layout, LayoutError, OffMap, Offset, Point,
   Region, Row, Shape, ShapeError, Stagger, Staggered, Unbinned, WrapError, WrongCount,
 }
-import ../src/sample_layouts { cover_c }
+import ../src/samples { column_hexagon_of_19 }
 
 test "the example in README.md" {
   shape = Shape.rectangle(8, 6, :odd_rows).wrapped(:left_right)
@@ -84,8 +84,8 @@ test "shapes, grids and regions can be compared" {
 test "shapes with the same cells are equal unless their slots or their empty rows differ" {
   expect Shape.triangle(1) == Shape.hexagon(0)
   expect Shape.rectangle(1, 1, :odd_columns) != Shape.hexagon(0)
-  expect cover_c() != Shape.hexagon(2)
-  expect Set.of(cover_c().cells()) == Set.of(Shape.hexagon(2).cells())
+  expect column_hexagon_of_19() != Shape.hexagon(2)
+  expect Set.of(column_hexagon_of_19().cells()) == Set.of(Shape.hexagon(2).cells())
 
   cell = Row { start: 0, length: 1 }
   gap = Row { start: 0, length: 0 }

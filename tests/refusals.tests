@@ -1,6 +1,6 @@
 // Reads the reasons that refused wraps give, through the package's public names.
 import hexgrid { Bounds, Grid, Layout, Point, Row, Shape, Stagger, Tops, Wrap, WrapError }
-import ../src/sample_layouts { cover_c }
+import ../src/samples { column_hexagon_of_19 }
 
 const hexagon_rule = "a hexagon only wraps with all its edges joined"
 
@@ -11,7 +11,7 @@ fn refusal<T>(call: fn() -> T fails WrapError) -> Text? {
 }
 
 test "a hexagon that's refused some of its edges is told to join them all" {
-  hexagon = each(Shape.hexagon(2), cover_c())
+  hexagon = each(Shape.hexagon(2), column_hexagon_of_19())
   wrap = each(Wrap.top_bottom, Wrap.left_right)
   expect refusal(() => hexagon.wrapped(wrap)) == hexagon_rule
 }

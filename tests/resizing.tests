@@ -1,7 +1,8 @@
 // Resizes maps, through the package's public names.
 import hexgrid { Grid, Hex, Row, Shape, Wrap, WrapError }
-import ../src/sample_layouts { cover_c, map_m, map_w }
-import ../src/samples { all_shapes, open_shapes }
+import ../src/samples {
+  all_shapes, column_hexagon_of_19, open_shapes, three_by_two, three_by_two_tube,
+}
 
 // Its values count up from 1, in the order of the slots.
 fn numbered(shape: Shape) -> Grid<Int> {
@@ -9,7 +10,7 @@ fn numbered(shape: Shape) -> Grid<Int> {
 }
 
 test "a larger map keeps every value, and the old grid stays as it was" {
-  original = numbered(map_m())
+  original = numbered(three_by_two())
   (grid, cut_off) = original.resized(Shape.rectangle(4, 3), 0)
   expect grid.values() == [1, 2, 3, 0, 4, 5, 6, 0, 0, 0, 0, 0]
   expect cut_off.is_empty() and not grid.shape.is_wrapped()
@@ -17,30 +18,30 @@ test "a larger map keeps every value, and the old grid stays as it was" {
 }
 
 test "a smaller map reports the cells that were cut off" {
-  (grid, cut_off) = numbered(map_m()).resized(Shape.rectangle(2, 2), 0)
+  (grid, cut_off) = numbered(three_by_two()).resized(Shape.rectangle(2, 2), 0)
   expect grid.values() == [1, 2, 4, 5] and cut_off == [Hex(2, 0), Hex(2, 1)]
 }
 
 test "a map with no cells cuts off all the old ones" {
-  (grid, cut_off) = numbered(map_m()).resized(Shape.rectangle(0, 0), 0)
+  (grid, cut_off) = numbered(three_by_two()).resized(Shape.rectangle(0, 0), 0)
   expect grid.values().is_empty()
   expect cut_off == [Hex(0, 0), Hex(1, 0), Hex(2, 0), Hex(0, 1), Hex(1, 1), Hex(2, 1)]
 }
 
 test "a wider round world gets nothing from its far side, and is still round" {
-  (grid, cut_off) = numbered(map_w()).resized(Shape.rectangle(4, 2), 0)
+  (grid, cut_off) = numbered(three_by_two_tube()).resized(Shape.rectangle(4, 2), 0)
   expect grid.values() == [1, 2, 3, 0, 4, 5, 6, 0] and cut_off.is_empty()
   expect grid.shape.neighbor(Hex(0, 0), :west) == Hex(3, 0) and not grid.shape.has(Hex(0, 2))
 }
 
 test "a cell that's cut off a round world doesn't wrap to another place" {
-  (grid, cut_off) = numbered(map_w()).resized(Shape.rectangle(2, 2), 0)
+  (grid, cut_off) = numbered(three_by_two_tube()).resized(Shape.rectangle(2, 2), 0)
   expect grid.values() == [1, 2, 4, 5] and cut_off == [Hex(2, 0), Hex(2, 1)]
   expect grid.get(Hex(2, 0)) == 1
 }
 
 test "a taller map still has all its edges joined" {
-  (grid, _) = numbered(map_m().wrapped(:all_edges)).resized(Shape.rectangle(3, 4), 0)
+  (grid, _) = numbered(three_by_two().wrapped(:all_edges)).resized(Shape.rectangle(3, 4), 0)
   expect grid.values() == [1, 2, 3, 4, 5, 6, 0, 0, 0, 0, 0, 0]
   expect grid.get(Hex(3, 0)) == 1 and grid.get(Hex(-2, 4)) == 1
 }
@@ -53,41 +54,41 @@ test "a wrapped hexagon grows around its center" {
 
 test "a wrapped hexagon that's resized to a cover of the same cells wraps as it did" {
   original = numbered(Shape.hexagon(2).wrapped(:all_edges))
-  (grid, cut_off) = original.resized(cover_c(), 0)
+  (grid, cut_off) = original.resized(column_hexagon_of_19(), 0)
   expect grid.values() == [8, 13, 17, 4, 9, 14, 18, 1, 5, 10, 15, 19, 2, 6, 11, 16, 3, 7, 12]
   expect cut_off.is_empty()
   expect original.get(Hex(3, 0)) == 17 and grid.get(Hex(3, 0)) == 17
 }
 
 test "a cell keeps its q and r when the stagger changes" {
-  (grid, cut_off) = numbered(map_m()).resized(Shape.rectangle(3, 2, :odd_columns), 0)
+  (grid, cut_off) = numbered(three_by_two()).resized(Shape.rectangle(3, 2, :odd_columns), 0)
   expect grid.values() == [1, 4, 2, 5, 0, 3] and cut_off == [Hex(2, 1)]
 }
 
 test "a shape's own joins replace the old ones" {
-  (grid, _) = numbered(map_w()).resized(map_m().wrapped(:top_bottom), 0)
+  (grid, _) = numbered(three_by_two_tube()).resized(three_by_two().wrapped(:top_bottom), 0)
   expect grid.values() == [1, 2, 3, 4, 5, 6]
   expect grid.get(Hex(-1, 2)) == 1 and grid.get(Hex(3, 0)) is none
 }
 
 test "left and right stay joined between staggered rows and staggered columns" {
   columns = Shape.rectangle(4, 2, :odd_columns)
-  (grid, _) = numbered(map_w()).resized(columns, 0)
+  (grid, _) = numbered(three_by_two_tube()).resized(columns, 0)
   expect grid.shape == columns.wrapped(:left_right)
-  expect grid.resized(map_m(), 0).0.shape == map_w()
+  expect grid.resized(three_by_two(), 0).0.shape == three_by_two_tube()
 }
 
 test "a world with all its edges joined can shrink to one cell, and grow to either kind" {
-  (cell, _) = numbered(map_m().wrapped(:all_edges)).resized(Shape.rectangle(1, 1), 0)
-  shape = each(map_m(), Shape.hexagon(2))
+  (cell, _) = numbered(three_by_two().wrapped(:all_edges)).resized(Shape.rectangle(1, 1), 0)
+  shape = each(three_by_two(), Shape.hexagon(2))
   expect cell.resized(shape, 0).0.shape == shape.wrapped(:all_edges)
 }
 
 test "a resize is refused if the joined edges would no longer meet" {
-  torus = numbered(map_m().wrapped(:all_edges))
+  torus = numbered(three_by_two().wrapped(:all_edges))
   expect torus.resized(Shape.rectangle(3, 3), 0) fails :misaligned_edges
 
-  tube = numbered(map_w())
+  tube = numbered(three_by_two_tube())
   expect tube.resized(Shape.rectangle(3, 2, :odd_columns), 0) fails :misaligned_edges
   expect tube.resized(Shape.triangle(3), 0) fails :unequal_edges
   expect tube.resized(Shape.hexagon(1), 0) fails :hexagon_needs_all_edges
@@ -96,7 +97,7 @@ test "a resize is refused if the joined edges would no longer meet" {
 
 test "a shape with its own joins needn't be able to take the old ones" {
   tube = Shape.rectangle(3, 3).wrapped(:left_right)
-  expect numbered(map_m().wrapped(:all_edges)).resized(tube, 0).0.shape == tube
+  expect numbered(three_by_two().wrapped(:all_edges)).resized(tube, 0).0.shape == tube
 }
 
 test "values that own memory are copied, so the two grids change apart" {

@@ -1,4 +1,4 @@
-import ./samples { all_samples, all_shapes }
+import ./samples { all_samples, all_shapes, numbered }
 
 test "each cell keeps a value of its own" {
   shape = each(Shape.hexagon(2), Shape.triangle(4, :up), Shape.rectangle(4, 3, :even_columns))
@@ -45,7 +45,7 @@ test "a grid that's mapped or filled keeps its shape, with the same edges joined
   for shape in all_shapes() {
     expect numbered(shape).shape == shape and Grid.filled(shape, 0).shape == shape
     expect Grid.filled_by(shape, cell => cell).shape == shape
-    mapped = numbered(shape).map((cell, slot) => (cell, slot))
+    mapped = numbered(shape).map((cell, number) => (cell, number - 1))
     expect mapped.shape == shape
     expect mapped.values() == shape.cells().map(cell => (cell, shape.slot_of(cell) else -1))
   }
@@ -60,22 +60,17 @@ test "each stops at its closure's first failure" {
   }
 }
 
-// Every cell's value is its own slot.
-fn numbered(shape: Shape) -> Grid<Int> {
-  Grid.of_values(shape, List.filled_by(shape.size(), slot => slot))
-}
-
 test "a copied region leaves out what's off the map" {
   region = numbered(Shape.rectangle(3, 2)).copy_region(Hex(0, 0), Hex(0, 0).spiral(1))
   expect region.offsets() == [Hex(0, 0), Hex(1, 0), Hex(0, 1)]
-  expect region.offsets().map(offset => region.get(offset) else -1) == [0, 1, 3]
+  expect region.offsets().map(offset => region.get(offset) else -1) == [1, 2, 4]
 }
 
 test "a region that's copied across a joined edge stays in one piece" {
   grid = numbered(Shape.rectangle(6, 6).wrapped(:all_edges))
   region = grid.copy_around(Hex(6, 0), 1)
   expect region == grid.copy_region(Hex(0, 0), Hex(0, 0).spiral(1))
-  expect region.size() == 7 and region.get(Hex(-1, 0)) == 5
+  expect region.size() == 7 and region.get(Hex(-1, 0)) == 6
 }
 
 test "a copy around a cell has each cell within the radius once, at its shortest offset" {
@@ -117,7 +112,7 @@ test "a stamp that wraps onto itself keeps its first cell and reports the later 
   var grid = Grid.filled(Shape.rectangle(3, 1).wrapped(:left_right), 0)
   bar = numbered(Shape.rectangle(4, 1)).copy_around(Hex(0, 0), 3)
   expect grid.stamp(Hex(1, 0), bar) == Unwritten { overlapping: [Hex(4, 0)] }
-  expect grid.values() == [2, 0, 1]
+  expect grid.values() == [3, 1, 2]
 }
 
 test "a whole map that's copied from any cell can be stamped back exactly" {

@@ -1,5 +1,4 @@
-import ./rows { Row }
-import ./samples { column_hexagon_of_19, column_hexagon_of_7 }
+import ./samples { column_hexagon_of_19, column_hexagon_of_7, custom_rows }
 import ./shape { Shape }
 
 test "every copy of a hexagon stands for the original, cell for cell" {
@@ -19,8 +18,8 @@ test "any cell at all is on a wrapped hexagon" (cell: Hex, radius: u8) {
 }
 
 test "custom rows that spell a hexagon wrap around their own center" {
-  rows = [(10, 2), (9, 3), (9, 2)].map(((start, length)) => Row { start, length })
-  expect Shape.of_rows(rows, 4).wrapped(:all_edges).locate(Hex(12, 5)) == Hex(9, 6)
+  shape = custom_rows([(10, 2), (9, 3), (9, 2)], top: 4)
+  expect shape.wrapped(:all_edges).locate(Hex(12, 5)) == Hex(9, 6)
 }
 
 test "a cover with flat tops that's a hexagon wraps as any other does" {
@@ -33,8 +32,7 @@ test "a cover with flat tops that's a hexagon wraps as any other does" {
 }
 
 test "a hexagon with a row out of place doesn't wrap" {
-  rows = [(10, 2), (9, 3), (10, 2)].map(((start, length)) => Row { start, length })
-  expect Shape.of_rows(rows).wrapped(:all_edges) fails :unequal_edges
+  expect custom_rows([(10, 2), (9, 3), (10, 2)]).wrapped(:all_edges) fails :unequal_edges
 }
 
 test "a hexagon wraps on all its sides or on none" {

@@ -1,11 +1,29 @@
-// Small shapes of every kind, for tests that try them all, and a plain model of how they wrap.
+// What the tests share: helpers that build maps, small shapes of every kind for tests that try them
+// all, and a plain model of how those wrap.
 
+import ./grid { Grid }
 import ./hex { Hex }
 import ./layout { Bounds, Layout, Point }
 import ./rows { Row }
-import ./seams { Wrap }
+import ./seams { Wrap, WrapError }
 import ./shape { Shape }
 import ./stagger { Stagger, Staggered }
+
+// Each row is given as its first q and its length.
+pub fn custom_rows(runs: [(Int, Int)], top: Int = 0) -> Shape {
+  Shape.of_rows(runs.map(((start, length)) => Row { start, length }), top)
+}
+
+// Its values count up from 1 in the order of the slots, which leaves 0 to stand for a new cell.
+pub fn numbered(shape: Shape) -> Grid<Int> {
+  Grid.of_values(shape, List.filled_by(shape.size(), slot => slot + 1))
+}
+
+// Returns the reason that a call is refused its wrap, or none if it succeeds.
+pub fn refusal<T>(call: fn() -> T fails WrapError) -> WrapError? {
+  _ = call() catch error { return error }
+  none
+}
 
 pub fn three_by_two() -> Shape { Shape.rectangle(3, 2, :odd_rows) }
 
@@ -75,15 +93,15 @@ fn outlines() -> List<Outline> {
     }
   }
 
-  wide = custom([(2, 5), (2, 5), (2, 5)])
-  tall = custom(List.filled(9, (0, 2)))
-  wide_leaning_back = custom([(2, 5), (1, 5), (0, 5)])
-  tall_leaning_back = custom(List.filled_by(8, index => (-index, 2)))
-  barrel = custom([(0, 2), (-1, 3), (-2, 4), (-1, 2)])
-  drifting = custom([(0, 3), (4, 3), (-5, 3), (-2, 3)])
-  bay = custom([(0, 4), (0, 1), (0, 0), (-1, 4)])
-  comb = custom([(0, 6), (0, 1), (-1, 5), (0, 0), (2, 1), (-2, 2), (-3, 7)])
-  islands = custom([(0, 2), (9, 2), (18, 2), (-2, 2)])
+  wide = custom_rows([(2, 5), (2, 5), (2, 5)], top: -1)
+  tall = custom_rows(List.filled(9, (0, 2)), top: -1)
+  wide_leaning_back = custom_rows([(2, 5), (1, 5), (0, 5)], top: -1)
+  tall_leaning_back = custom_rows(List.filled_by(8, index => (-index, 2)), top: -1)
+  barrel = custom_rows([(0, 2), (-1, 3), (-2, 4), (-1, 2)], top: -1)
+  drifting = custom_rows([(0, 3), (4, 3), (-5, 3), (-2, 3)], top: -1)
+  bay = custom_rows([(0, 4), (0, 1), (0, 0), (-1, 4)], top: -1)
+  comb = custom_rows([(0, 6), (0, 1), (-1, 5), (0, 0), (2, 1), (-2, 2), (-3, 7)], top: -1)
+  islands = custom_rows([(0, 2), (9, 2), (18, 2), (-2, 2)], top: -1)
   found + [
     Outline { shape: wide, across: Hex(5, 0), down: Hex(0, 3) },
     Outline { shape: tall, across: Hex(2, 0), down: Hex(0, 9) },
@@ -113,11 +131,7 @@ fn rectangle(width: Int, height: Int, stagger: Stagger) -> Outline {
   }
 }
 
-fn distant_hexagon() -> Shape { custom([(10, 2), (9, 3), (9, 2)]) }
-
-fn custom(runs: [(Int, Int)]) -> Shape {
-  Shape.of_rows(runs.map(((start, length)) => Row { start, length }), -1)
-}
+fn distant_hexagon() -> Shape { custom_rows([(10, 2), (9, 3), (9, 2)], top: -1) }
 
 pub fn open_shapes() -> List<Shape> { outlines().map(outline => outline.shape) }
 

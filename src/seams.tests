@@ -1,5 +1,7 @@
 import ./rows { Row }
-import ./samples { all_samples, all_shapes, column_hexagon_of_19, open_shapes }
+import ./samples {
+  all_samples, all_shapes, column_hexagon_of_19, custom_rows, open_shapes, refusal,
+}
 import ./shape { Shape }
 import ./stagger { Stagger, Staggered }
 
@@ -46,8 +48,7 @@ test "a lookup arrives at the cell that's a whole number of periods away" {
 test "a parallelogram wraps along its two axes" {
   width = each(1..=4)
   height = each(3..=5)
-  shape =
-    Shape.of_rows(List.filled(height, Row { start: 2, length: width }), -1).wrapped(:all_edges)
+  shape = custom_rows(List.filled(height, (2, width)), top: -1).wrapped(:all_edges)
 
   for cell in Hex(0, 0).spiral(10) {
     expect shape.locate(cell)
@@ -56,28 +57,28 @@ test "a parallelogram wraps along its two axes" {
 }
 
 test "a parallelogram that leans the other way wraps along its own slant" {
-  shape = Shape.of_rows([0, -1, -2].map(start => Row { start, length: 4 }))
+  shape = custom_rows([(0, 4), (-1, 4), (-2, 4)])
   wrap = each(Wrap.top_bottom, Wrap.all_edges)
   expect shape.wrapped(wrap).neighbor(Hex(-2, 2), :southwest) == Hex(0, 0)
 }
 
 test "custom rows that spell a rectangle wrap as it does" {
-  rows = [0, 0, -1, -1].map(start => Row { start, length: 5 })
+  rows = [(0, 5), (0, 5), (-1, 5), (-1, 5)]
   wrap = each(Wrap.all)
-  expect Shape.of_rows(rows).wrapped(wrap) == Shape.rectangle(5, 4).wrapped(wrap)
-  expect Shape.of_rows(rows[..3]).wrapped(:top_bottom) fails :misaligned_edges
+  expect custom_rows(rows).wrapped(wrap) == Shape.rectangle(5, 4).wrapped(wrap)
+  expect custom_rows(rows[..3]).wrapped(:top_bottom) fails :misaligned_edges
 }
 
 test "rows of different lengths can only join a top and a bottom that match" {
-  barrel = [(0, 2), (-1, 3), (-2, 4), (-1, 2)].map(((start, length)) => Row { start, length })
-  expect Shape.of_rows(barrel).wrapped(:top_bottom).locate(Hex(-2, 4)) == Hex(0, 0)
-  expect Shape.of_rows(barrel).wrapped(each(Wrap.left_right, Wrap.all_edges)) fails :unequal_edges
-  expect Shape.of_rows(barrel[..3]).wrapped(:top_bottom) fails :unequal_edges
+  barrel = [(0, 2), (-1, 3), (-2, 4), (-1, 2)]
+  expect custom_rows(barrel).wrapped(:top_bottom).locate(Hex(-2, 4)) == Hex(0, 0)
+  expect custom_rows(barrel).wrapped(each(Wrap.left_right, Wrap.all_edges)) fails :unequal_edges
+  expect custom_rows(barrel[..3]).wrapped(:top_bottom) fails :unequal_edges
 }
 
 test "rows that start in line aren't a parallelogram unless they end in line too" {
-  notched = [2, 1, 2].map(length => Row { start: 0, length })
-  expect Shape.of_rows(notched).wrapped(:top_bottom) fails :misaligned_edges
+  notched = custom_rows([(0, 2), (0, 1), (0, 2)])
+  expect notched.wrapped(:top_bottom) fails :misaligned_edges
 }
 
 // Returns every stack of this many rows that start at -1, 0 or 1, and have up to two cells.
@@ -116,15 +117,11 @@ fn may_wrap(rows: [Row], wrap: Wrap) -> Bool {
   }
 }
 
-fn is_accepted(shape: Shape, wrap: Wrap) -> Bool {
-  _ = shape.wrapped(wrap) catch _ { return false }
-  true
-}
-
 test "custom rows wrap just when README.md says that they do" {
   wrap = each(Wrap.all)
   for rows in small_stacks(each(1..=4)) {
-    expect is_accepted(Shape.of_rows(rows, -1), wrap) == may_wrap(rows, wrap)
+    shape = Shape.of_rows(rows, -1)
+    expect (refusal(() => shape.wrapped(wrap)) is none) == may_wrap(rows, wrap)
   }
 }
 
@@ -142,9 +139,11 @@ test "custom rows wrap just as their mirror image does" {
   for rows in small_stacks(each(1..=4)) {
     plain = Shape.of_rows(rows)
     plain_image = Shape.of_rows(mirror_image(rows))
-    expect is_accepted(plain, wrap) == is_accepted(plain_image, wrap)
+    is_accepted = refusal(() => plain.wrapped(wrap)) is none
+    expect (refusal(() => plain_image.wrapped(wrap)) is none) == is_accepted
+    if not is_accepted { continue }
 
-    shape = plain.wrapped(wrap) catch _ { continue }
+    shape = plain.wrapped(wrap)
     image = plain_image.wrapped(wrap)
     for cell in Hex(0, 0).spiral(5) {
       expect image.locate(cell.mirrored(:r)) == shape.locate(cell).map(home => home.mirrored(:r))
@@ -153,8 +152,8 @@ test "custom rows wrap just as their mirror image does" {
 }
 
 test "an empty top and bottom have no cells to join" {
-  rows = [(0, 0), (0, 2), (0, 2), (each(-2..=0), 0)].map(((start, length)) => Row { start, length })
-  expect Shape.of_rows(rows).wrapped(:top_bottom) fails :unequal_edges
+  shape = custom_rows([(0, 0), (0, 2), (0, 2), (each(-2..=0), 0)])
+  expect shape.wrapped(:top_bottom) fails :unequal_edges
 }
 
 test "wrapping again replaces the old joins" {
@@ -187,19 +186,15 @@ test "every shape tells which joins it was given, and can undo them" {
   }
 }
 
-type Outcome = joined(Shape) | refused(WrapError)
-
-fn outcome(join: fn() -> Shape fails WrapError) -> Outcome {
-  shape = join() catch error { return :refused(error) }
-  :joined(shape)
-}
-
 test "an open shape takes the joins that another was given, or is refused as they would be" {
   wrap = each(Wrap.all)
   shapes = open_shapes()
-  for other in shapes.filter(shape => is_accepted(shape, wrap)).map(shape => shape.wrapped(wrap)) {
+  for plain in shapes {
+    other = plain.wrapped(wrap) catch _ { continue }
     for shape in shapes {
-      expect outcome(() => shape.wrapped_like(other)) == outcome(() => shape.wrapped(wrap))
+      reason = refusal(() => shape.wrapped(wrap))
+      expect refusal(() => shape.wrapped_like(other)) == reason
+      if reason is none { expect shape.wrapped_like(other) == shape.wrapped(wrap) }
     }
   }
 }

@@ -1,5 +1,5 @@
 import tasks
-import ./samples { Sample, all_samples, all_shapes, open_shapes, squared_miss }
+import ./samples { Sample, all_samples, all_shapes, custom_rows, open_shapes, squared_miss }
 import ./stagger { Staggered }
 
 // Checks that the shape has just the cells that pass the test, and a slot of its own for each.
@@ -229,7 +229,7 @@ test "a center at the end of Int's range is a cell of a wrapped map like any oth
 }
 
 test "any radius is answered at once" {
-  shape = Shape.of_rows([Row { start: 0, length: 1 }, Row { start: 1 << 40, length: 1 }])
+  shape = custom_rows([(0, 1), (1 << 40, 1)])
   expect shape.ring(Hex(0, 0), (1 << 40) + 1) == [Hex(1 << 40, 1)]
   expect shape.ring(Hex(0, 0), each(Int.min_value(), -1, Int.max_value())) == []
   expect shape.spiral(Hex(0, 0), each(Int.min_value(), -1)) == []
@@ -310,17 +310,17 @@ test "of two ways that are equally short, the more upright is taken, or else the
 }
 
 test "a line across a bay has only the cells that are on the map" {
-  shape = Shape.of_rows([2, 1, 2].map(length => Row { start: 0, length }))
+  shape = custom_rows([(0, 2), (0, 1), (0, 2)])
   expect shape.line(Hex(1, 0), Hex(1, 2)) == [Hex(1, 0), Hex(1, 2)]
 }
 
 test "a line across several bays has the cells between them" {
-  shape = Shape.of_rows([2, 1, 2, 0, 1, 2, 2].map(length => Row { start: 0, length }))
+  shape = custom_rows([2, 1, 2, 0, 1, 2, 2].map(length => (0, length)))
   expect shape.line(Hex(1, 0), Hex(1, 6)) == [Hex(1, 0), Hex(1, 2), Hex(1, 5), Hex(1, 6)]
 }
 
 test "a line across a very wide bay takes little memory" {
-  shape = Shape.of_rows([Row { start: 0, length: 1 }, Row { start: 1 << 40, length: 1 }])
+  shape = custom_rows([(0, 1), (1 << 40, 1)])
   line = tasks.isolated(limits: little_memory, () => shape.line(Hex(0, 0), Hex(1 << 40, 1)))
   expect line == shape.cells()
 }
@@ -328,8 +328,7 @@ test "a line across a very wide bay takes little memory" {
 type Far = Int where -(1 << 47) <= it <= 1 << 47
 
 test "a small map answers in little memory, however far apart its rows are" (starts: [Far; 3]) {
-  rows = starts.map(start => Row { start, length: 2 }) + [Row { start: starts[0] - 2, length: 2 }]
-  plain = Shape.of_rows(rows)
+  plain = custom_rows(starts.map(start => (start, 2)) + [(starts[0] - 2, 2)])
   for shape in [plain] + Wrap.all.map(wrap => plain.wrapped(wrap)) {
     tasks.isolated(limits: little_memory, () => {
       for from in shape.cells() {

@@ -1,7 +1,7 @@
 // Lists circles, through the package's public names.
-import hexgrid { Hex, Layout, Point, Row, Shape, Stagger, Tops }
+import hexgrid { Hex, Layout, Point, Shape, Stagger, Tops }
 import ../src/sample_layouts { all_layouts, pointed_4_by_8 }
-import ../src/samples { Sample, all_samples, three_by_two, three_by_two_tube }
+import ../src/samples { Sample, all_samples, custom_rows, three_by_two, three_by_two_tube }
 
 const zero = Point(0.0, 0.0)
 
@@ -194,7 +194,7 @@ test "a center that's a billion laps away gives the same circle" {
 }
 
 test "an empty map has no cells in any circle" {
-  shape = each(Shape.triangle(0), Shape.of_rows([Row { start: 0, length: 0 }]))
+  shape = each(Shape.triangle(0), custom_rows([(0, 0)]))
   expect shape.circle(pointed_4_by_8(), zero, each(0.0, 9.0, F64.infinity())).is_empty()
 }
 
@@ -228,7 +228,7 @@ test "a circle that goes around a long thin map many times is quick" {
 
 test "a huge circle on a small map is quick, however far apart its cells are" {
   far = 1 << 47
-  islands = Shape.of_rows([0, far, -far, -2].map(start => Row { start, length: 1 }))
+  islands = custom_rows([(0, 1), (far, 1), (-far, 1), (-2, 1)])
   shape = each(islands, islands.wrapped(:top_bottom))
   expect shape.circle(pointed_4_by_8(), zero, 3.9 * F64(far)) == [Hex(0, 0), Hex(-2, 3)]
   expect shape.circle(pointed_4_by_8(), zero, 4.1 * F64(far)) == shape.cells()

@@ -1,7 +1,7 @@
 // Puts maps in layouts, through the package's public names.
-import hexgrid { Bounds, Hex, Point, Row, Shape }
+import hexgrid { Bounds, Hex, Point, Shape }
 import ../src/sample_layouts { all_layouts, pointed_4_by_8, points, shifted_flat_8_by_4 }
-import ../src/samples { all_samples, open_shapes, three_by_two, three_by_two_tube }
+import ../src/samples { all_samples, custom_rows, open_shapes, three_by_two, three_by_two_tube }
 
 test "a point wraps beyond a joined edge, and has no cell beyond any other" {
   expect three_by_two().cell_under(pointed_4_by_8(), Point(12.0, 0.0)) is none
@@ -37,7 +37,7 @@ test "a map's bounds are the same whether or not it wraps" {
 
 test "an empty map has no bounds" {
   expect Shape.rectangle(0, 3).bounds(pointed_4_by_8()) is none
-  expect Shape.of_rows([Row { start: 5, length: 0 }]).bounds(pointed_4_by_8()) is none
+  expect custom_rows([(5, 0)]).bounds(pointed_4_by_8()) is none
 }
 
 fn box_around(corners: [Point]) -> Bounds? {

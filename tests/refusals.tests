@@ -1,31 +1,25 @@
 // Reads the reasons that refused wraps give, through the package's public names.
-import hexgrid { Bounds, Grid, Layout, Point, Row, Shape, Stagger, Tops, Wrap, WrapError }
-import ../src/samples { column_hexagon_of_19 }
+import hexgrid { Bounds, Grid, Layout, Point, Row, Shape, Stagger, Tops, Wrap }
+import ../src/samples { column_hexagon_of_19, custom_rows, refusal }
 
 const hexagon_rule = "a hexagon only wraps with all its edges joined"
-
-// Returns the message that a call is refused with, or none if it succeeds.
-fn refusal<T>(call: fn() -> T fails WrapError) -> Text? {
-  _ = call() catch error { return "{error}" }
-  none
-}
 
 test "a hexagon that's refused some of its edges is told to join them all" {
   hexagon = each(Shape.hexagon(2), column_hexagon_of_19())
   wrap = each(Wrap.top_bottom, Wrap.left_right)
-  expect refusal(() => hexagon.wrapped(wrap)) == hexagon_rule
+  expect refusal(() => hexagon.wrapped(wrap)) is some(reason) and "{reason}" == hexagon_rule
 }
 
 test "a resize to a hexagon is refused for the same reason" {
   tube = Grid.filled(Shape.rectangle(4, 4).wrapped(:top_bottom), 0)
   hexagon = Shape.hexagon(2)
-  expect refusal(() => tube.resized(hexagon, 0)) == hexagon_rule
+  expect refusal(() => tube.resized(hexagon, 0)) is some(reason) and "{reason}" == hexagon_rule
 }
 
 test "two rows that don't line up aren't called an odd number" {
-  shape = Shape.of_rows([0, 5].map(start => Row { start, length: 3 }))
-  expect refusal(() => shape.wrapped(:top_bottom))
-    == "the edges can't be joined, as their cells don't line up"
+  shape = custom_rows([(0, 3), (5, 3)])
+  expect refusal(() => shape.wrapped(:top_bottom)) is some(reason)
+    and "{reason}" == "the edges can't be joined, as their cells don't line up"
 }
 
 // The plain version, which goes by the cells alone. A single cell doesn't count.
@@ -39,7 +33,8 @@ fn is_hexagon(shape: Shape) -> Bool {
 // Checks that each refusal is true of the shape, which has this many staggered rows or columns.
 fn expect_true_reasons(shape: Shape, lines: Int) {
   for wrap in Wrap.all {
-    message = refusal(() => shape.wrapped(wrap)) else continue
+    reason = refusal(() => shape.wrapped(wrap)) else continue
+    message = "{reason}"
     expect message.contains(hexagon_rule) == is_hexagon(shape)
     if message.contains("odd") { expect lines % 2 == 1 and not is_hexagon(shape) }
 
@@ -47,7 +42,7 @@ fn expect_true_reasons(shape: Shape, lines: Int) {
     if wrap is :all_edges { expect message != hexagon_rule }
 
     world = Grid.filled(Shape.rectangle(2, 2).wrapped(wrap), 0)
-    expect refusal(() => world.resized(shape.unwrapped(), 0)) == message
+    expect refusal(() => world.resized(shape.unwrapped(), 0)) == reason
   }
 }
 
@@ -55,9 +50,8 @@ type Small = Int where -3 <= it <= 3
 type Runs = List<(Small, Small)> where it.size <= 6
 
 test "any custom rows are refused for a true reason" (runs: Runs) {
-  rows = runs.map(((start, length)) => Row { start, length: length.abs() })
-  expect_true_reasons(Shape.of_rows(rows), rows.size)
-  expect_true_reasons(Shape.of_rows(rows.map(row => Row { ..row, length: 3 })), rows.size)
+  expect_true_reasons(custom_rows(runs.map(((start, length)) => (start, length.abs()))), runs.size)
+  expect_true_reasons(custom_rows(runs.map(((start, _)) => (start, 3))), runs.size)
 }
 
 test "rows that spell a hexagon, or nearly do, are refused for a true reason" {
@@ -98,6 +92,6 @@ test "any small cover is refused for a true reason" {
 
 test "a rectangle with an odd number of staggered rows or columns is told so" {
   shape = Shape.rectangle(3, 5, each(Stagger.all))
-  expect refusal(() => shape.wrapped(:all_edges)) is some(message)
-    and message.contains("an odd number of staggered rows or columns")
+  expect refusal(() => shape.wrapped(:all_edges)) is some(reason)
+    and "{reason}".contains("an odd number of staggered rows or columns")
 }

@@ -1,12 +1,8 @@
 // Resizes maps, through the package's public names.
-import hexgrid { Grid, Hex, Row, Shape, Wrap, WrapError }
+import hexgrid { Grid, Hex, Shape, Wrap, WrapError }
 import ../src/samples {
-  all_shapes, column_hexagon_of_19, open_shapes, three_by_two, three_by_two_tube,
-}
-
-// Its values count up from 1, in the order of the slots.
-fn numbered(shape: Shape) -> Grid<Int> {
-  Grid.of_values(shape, List.filled_by(shape.size(), slot => slot + 1))
+  all_shapes, column_hexagon_of_19, custom_rows, numbered, open_shapes, three_by_two,
+  three_by_two_tube,
 }
 
 test "a larger map keeps every value, and the old grid stays as it was" {
@@ -109,8 +105,8 @@ test "values that own memory are copied, so the two grids change apart" {
 
 test "maps at opposite ends of the coordinates share no cell" {
   far = 1 << 48
-  corner = Shape.of_rows([Row { start: far, length: 1 }], far).wrapped(:all_edges)
-  opposite = Shape.of_rows([Row { start: -far, length: 1 }], -far)
+  corner = custom_rows([(far, 1)], top: far).wrapped(:all_edges)
+  opposite = custom_rows([(-far, 1)], top: -far)
   (grid, cut_off) = numbered(corner).resized(opposite, 0)
   expect grid.values() == [0] and cut_off == [Hex(far, far)]
 }

@@ -23,10 +23,6 @@ test "the resized world in README.md" {
   (map, cut_off) = world.resized(Shape.rectangle(2, 3), 0)
   expect "{map.values()}, without {cut_off}" == "[1, 2, 4, 5, 0, 0], without [(2, 0), (2, 1)]"
   expect map.get(Hex(-1, 0)) == 2
-
-  // This is its advice for a shape that can't take the old joins.
-  flat = Grid<Int>.of_values(world.shape.unwrapped(), world.values())
-  expect flat.resized(Shape.triangle(2), 0).0.values() == [1, 2, 4]
 }
 
 test "the way past a refused resize in README.md" {

@@ -1,3 +1,5 @@
+import sim
+import tasks
 import ./samples { all_samples, all_shapes, numbered }
 
 test "each cell keeps a value of its own" {
@@ -58,6 +60,27 @@ test "each stops at its closure's first failure" {
   expect grid.each((cell, value) => if value > 0 { fail Found { cell } }) fails Found {
     cell: Hex { q: 1, r: 0 },
   }
+}
+
+test "filling asks for each cell once, in the order of the slots" {
+  var asked = List<Hex>()
+  grid = Grid<Int>.filled_by(Shape.rectangle(2, 2, :odd_columns), cell => {
+    asked.push(cell)
+    asked.size
+  })
+
+  expect asked == [Hex(0, 0), Hex(0, 1), Hex(1, 0), Hex(1, 1)] and grid.values() == [1, 2, 3, 4]
+}
+
+test "filling stops at its closure's first failure" {
+  var asked = List<Hex>()
+  expect Grid<Int>.filled_by(Shape.rectangle(2, 2, :odd_columns), cell => {
+    asked.push(cell)
+    if asked.size == 3 { fail Found { cell } }
+    asked.size
+  }) fails Found { cell: Hex { q: 1, r: 0 } }
+
+  expect asked == [Hex(0, 0), Hex(0, 1), Hex(1, 0)]
 }
 
 test "a copied region leaves out what's off the map" {
@@ -156,4 +179,25 @@ test "the farthest stamp is reported without overflow" {
   far = Hex((1 << 62) - 1, 0)
   var grid = Grid.filled(Shape.hexagon(1), 0)
   expect grid.stamp(far, Region.filled([far], 1)).outside == [far.plus(far)]
+}
+
+// Stamps a single 9 on a wrapped map that holds 1 and 2.
+fn stamp_a_nine(anchor: Hex) -> (List<Int>, Unwritten) {
+  var grid = numbered(Shape.rectangle(2, 1).wrapped(:left_right))
+  unwritten = grid.stamp(anchor, Region.filled([Hex(0, 0)], 9))
+  (copy grid.values(), unwritten)
+}
+
+test "a cell that's 2^62 steps out can be looked up, but a stamp there panics" {
+  far = 1 << 62
+  expect numbered(Shape.rectangle(2, 1).wrapped(:left_right)).get(Hex(far, 0)) == 1
+
+  (values, unwritten) = stamp_a_nine(Hex(far - 1, 0))
+  expect values == [1, 9] and unwritten == Unwritten {}
+
+  sim.allow_panics(1)
+  expect tasks.isolated(() => stamp_a_nine(Hex(far, 0))) fails tasks.StopReport {
+    reason: :panic,
+    ..,
+  }
 }

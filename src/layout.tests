@@ -132,3 +132,12 @@ test "a point is usable if it's finite and within 10^12 cells of the origin" {
   expect layout.cell_under(Point(100.0 + sign * (4e12 + 1.0), 50.0)) is none
   expect layout.cell_under(Point(100.0, 50.0 + sign * (8e12 + 1.0))) is none
 }
+
+test "a cell beyond the limit on points has a center, but no cell is under it" {
+  layout = pointed_4_by_8()
+  last = Hex(1_000_000_000_000, 0)
+  expect layout.cell_under(layout.center(last)) == last
+
+  beyond = layout.center(Hex(2_000_000_000_000, 0))
+  expect beyond == Point(8e12, 0.0) and layout.cell_under(beyond) is none
+}

@@ -103,6 +103,13 @@ test "a shape may reach the limits, but not pass them" {
   expect Shape.of_rows([Row { start: 0, length: 1 }], Int.max_value()) fails :too_large
 }
 
+test "a rectangle's side can't pass the limit, even if it has no cells" {
+  limit = 1 << 48
+  expect Shape.rectangle(0, limit).size() == 0
+  expect Shape.rectangle(0, limit + 1) fails :too_large
+  expect Shape.rectangle(limit + 1, 0) fails :too_large
+}
+
 test "a cell at the end of Int's range is just off the map" {
   cell = Hex(each(Int.min_value(), 0, Int.max_value()), each(Int.min_value(), Int.max_value()))
   expect not Shape.hexagon(2).has(cell) and not Shape.rectangle(3, 3, :odd_columns).has(cell)

@@ -23,6 +23,19 @@ test "a cover with flat tops goes column by column" {
     == Shape.rectangle(2, 2, :odd_columns)
 }
 
+test "a cover with flat tops that's a hexagon wraps around its own center, in circles too" {
+  layout = Layout(:flat, 8.0, 8.0)
+  cover = Shape.covering(layout, box(9.0, -5.0, 15.0, 5.0))
+  expect cover.cells()
+    == [Hex(1, -1), Hex(1, 0), Hex(2, -2), Hex(2, -1), Hex(2, 0), Hex(3, -2), Hex(3, -1)]
+
+  shape = cover.wrapped(:all_edges)
+  expect shape.neighbors(Hex(3, -1))
+    == [Hex(1, 0), Hex(2, -2), Hex(2, 0), Hex(2, -1), Hex(3, -2), Hex(1, -1)]
+  expect shape.circle(layout, Point(18.0, 4.0), 7.5)
+    == [Hex(1, -1), Hex(1, 0), Hex(2, -1), Hex(2, 0), Hex(3, -1)]
+}
+
 test "a box is refused if it's reversed, by however little" {
   expect Shape.covering(pointed_4_by_8(), box(5.0, 0.0, 4.0, 1.0)) fails BoxError.reversed
   expect Shape.covering(pointed_4_by_8(), box(0.0, 2e-300, 4.0, 1e-300)) fails BoxError.reversed

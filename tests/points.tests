@@ -40,6 +40,11 @@ test "an empty map has no bounds" {
   expect custom_rows([(5, 0)]).bounds(pointed_4_by_8()) is none
 }
 
+test "an empty row adds nothing to the bounds, wherever it starts" {
+  shape = each(custom_rows([(0, 1), (50, 0)]), custom_rows([(-50, 0), (0, 1)], top: -1))
+  expect shape.bounds(pointed_4_by_8()) == Bounds(Point(-2.0, -4.0), Point(2.0, 4.0))
+}
+
 fn box_around(corners: [Point]) -> Bounds? {
   xs = corners.map(corner => corner.x).sorted_by(x => x)
   ys = corners.map(corner => corner.y).sorted_by(y => y)

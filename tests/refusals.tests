@@ -1,5 +1,5 @@
 // Reads the reasons that refused wraps give, through the package's public names.
-import hexgrid { Bounds, Grid, Layout, Point, Row, Shape, Stagger, Tops, Wrap }
+import hexgrid { Bounds, Grid, Hex, Layout, Point, Row, Shape, Stagger, Tops, Wrap }
 import ../src/samples { column_hexagon_of_19, custom_rows, refusal }
 
 const hexagon_rule = "a hexagon only wraps with all its edges joined"
@@ -20,6 +20,23 @@ test "two rows that don't line up aren't called an odd number" {
   shape = custom_rows([(0, 3), (5, 3)])
   expect refusal(() => shape.wrapped(:top_bottom)) is some(reason)
     and "{reason}" == "the edges can't be joined, as their cells don't line up"
+}
+
+test "rows that spell a hexagon only wrap without an empty row below them" {
+  hexagon = [(0, 2), (-1, 3), (-1, 2)]
+  padded = custom_rows(hexagon + [(0, 0)], top: -1)
+  expect padded.wrapped(each(Wrap.all)) fails :hexagon_has_empty_rows
+  expect custom_rows(hexagon, top: -1).wrapped(:all_edges).neighbor(Hex(1, 0), :east) == Hex(-1, 1)
+}
+
+test "a single cell with an empty row below it isn't called a hexagon" {
+  expect custom_rows([(0, 1), (0, 0)]).wrapped(each(Wrap.all)) fails :unequal_edges
+}
+
+test "two equal rows that don't line up can only join their sides" {
+  shape = custom_rows([(0, 3), (5, 3)])
+  expect shape.wrapped(:left_right) succeeds
+  expect shape.wrapped(each(Wrap.top_bottom, Wrap.all_edges)) fails :offset_edges
 }
 
 // The plain version, which goes by the cells alone. A single cell doesn't count.

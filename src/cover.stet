@@ -15,7 +15,7 @@ BoxError is Shown {
   }
 }
 
-// A box, in the frame where the tops are pointed.
+// A box in row coordinates, where the tops are pointed.
 data Frame { least: Spot, greatest: Spot } where least.x <= greatest.x and least.y <= greatest.y
 
 internal fn rows_touching(tops: Tops, least: Spot, greatest: Spot) -> Rows fails ShapeError {
@@ -23,11 +23,16 @@ internal fn rows_touching(tops: Tops, least: Spot, greatest: Spot) -> Rows fails
 
   claim if succeeds {
     every cell: Hex {
-      result.holds(tops.swapped(cell)) == touches(tops, cell, least, greatest)
+      result.holds(tops.orientation().to_rows(cell)) == touches(tops, cell, least, greatest)
     }
   }
 
-  frame = Frame { least: tops.swapped_spot(least), greatest: tops.swapped_spot(greatest) }
+  orientation = tops.orientation()
+  frame = Frame {
+    least: orientation.spot_to_rows(least),
+    greatest: orientation.spot_to_rows(greatest),
+  }
+
   var top = -Int((2 * grains - frame.least.y).floor_div(3 * grains))
   var bottom = Int((frame.greatest.y + 2 * grains).floor_div(3 * grains))
 

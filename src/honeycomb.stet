@@ -2,20 +2,21 @@
 // every side is joined to the opposite one.
 
 import ./hex { Hex, reach, steps_between }
+import ./orientation { Orientation }
 import ./periods { Laps, Periods }
 import ./rows { Count, Rows, limit }
 
-// The copies can fit in two ways, which are mirror images. Rows that have q and r swapped take the
-// mirrored way, so that the caller sees the same one in every hexagon.
-internal data Honeycomb { center: Hex, radius: Count, is_mirrored: Bool }
+// The copies can fit in two ways, which are mirror images, and on the map every hexagon takes the
+// same one. A Honeycomb is in row coordinates, so if the map is by columns, it takes the other.
+internal data Honeycomb { center: Hex, radius: Count, orientation: Orientation }
   where -limit <= center.q <= limit and -limit <= center.r <= limit
 
 // Returns none unless the cells are a hexagon, which may be centered anywhere. There may be empty
 // rows above and below it.
-internal fn Honeycomb.of(rows: Rows, is_mirrored: Bool) -> Honeycomb? {
+internal fn Honeycomb.of(rows: Rows, orientation: Orientation) -> Honeycomb? {
   claim is_hexagon(rows) == (result is some(honeycomb) and honeycomb.fills(rows))
   claim if result is some(honeycomb) {
-    honeycomb.fits(rows) == honeycomb.fills(rows) and honeycomb.is_mirrored == is_mirrored
+    honeycomb.fits(rows) == honeycomb.fills(rows) and honeycomb.orientation == orientation
   }
 
   first = try rows.spans.find_where(span => span.length > 0)
@@ -29,7 +30,7 @@ internal fn Honeycomb.of(rows: Rows, is_mirrored: Bool) -> Honeycomb? {
     if span.length != spans.size - (index - radius).abs() { return none }
   }
 
-  Honeycomb { center, radius, is_mirrored }
+  Honeycomb { center, radius, orientation }
 }
 
 // Whether the rows that it was found in have no empty ones.
@@ -99,12 +100,12 @@ fn Honeycomb.period(self) -> Hex { Hex(2 * @radius + 1, -@rise()) }
 
 // Returns how many rows higher the copy to the east is.
 fn Honeycomb.rise(self) -> Int {
-  if @is_mirrored { @radius + 1 } else { @radius }
+  if @orientation is :by_columns { @radius + 1 } else { @radius }
 }
 
 // Returns the offset to a copy that's one row lower.
 internal fn Honeycomb.one_row_down(self) -> Hex {
-  Hex(if @is_mirrored { -3 * @radius - 2 } else { 3 * @radius + 1 }, 1)
+  Hex(if @orientation is :by_columns { -3 * @radius - 2 } else { 3 * @radius + 1 }, 1)
 }
 
 internal spec fn Honeycomb.periods(self) -> Periods {
@@ -166,7 +167,7 @@ proof fn Honeycomb.nearest_copies_repeat(self, q: Int, r: Int) {
 
 // Swapping q and r turns one way of fitting the copies into the other.
 internal proof fn Honeycomb.mirrors(self, other: Honeycomb, q: Int, r: Int) {
-  require other.radius == @radius, other.is_mirrored != @is_mirrored
+  require other.radius == @radius, other.orientation != @orientation
 
   claim if @periods().make_up(q, r) { other.periods().make_up(r, q) }
 

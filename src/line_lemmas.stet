@@ -92,9 +92,9 @@ proof fn Shape.a_cell_is_passed_at_its_distance(self, start: Hex, end: Hex, step
     prove @shortest(start, home).length() <= step
     nearest = start.plus(@shortest(start, home))
     other_end = end.minus(cell).plus(nearest)
-    a = @swapped(cell.minus(home))
-    b = @swapped(nearest.minus(home))
-    c = @swapped(end.minus(last))
+    a = @orientation.to_rows(cell.minus(home))
+    b = @orientation.to_rows(nearest.minus(home))
+    c = @orientation.to_rows(end.minus(last))
     @seams.periods(@rows).subtract(a.q, a.r, b.q, b.r)
     @seams.periods(@rows).subtract(c.q, c.r, a.q - b.q, a.r - b.r)
     prove @locate(other_end) == last

@@ -3,6 +3,7 @@
 // a whole number of ticks from the origin, and nothing here rounds.
 
 import ./hex { Hex }
+import ./orientation { Orientation }
 
 // Says whether each hexagon is drawn with a point or a side at the top.
 pub type Tops = pointed | flat
@@ -21,6 +22,11 @@ internal type Mark = i128 where -(1 << 94) <= it <= 1 << 94
 internal data Spot { x: Mark, y: Mark }
 
 internal type Ticks = Int where it == 2 or it == 4
+
+// Pointed cells lie in rows and flat ones in columns, so in row coordinates all tops are pointed.
+internal fn Tops.orientation(self) -> Orientation {
+  if self is :flat { :by_columns } else { :by_rows }
+}
 
 // Returns a cell's width and height.
 internal fn Tops.ticks(self) -> (Ticks, Ticks) {
@@ -66,28 +72,20 @@ internal fn Tops.cell_at(self, spot: Spot) -> Hex {
     if @contains(other, spot) { (other.r, other.q) <= (result.r, result.q) }
   }
 
-  // The spot is between the centers of two rows, and in the nearest cell of one of them.
-  Spot { x, y } = @swapped_spot(spot)
+  // In row coordinates, the spot is between the centers of two rows, and in the nearest cell of one
+  // of them.
+  Spot { x, y } = @orientation().spot_to_rows(spot)
   r = Int(y.floor_div(grains)).floor_div(3)
   upper = Hex(nearest_in_row(r, x), r)
   lower = Hex(nearest_in_row(r + 1, x), r + 1)
   center = Tops.pointed.center(upper)
   past_edge = (x - center.x * grains).abs() + (y - center.y * grains) - 2 * grains
   wins_tie = self is :pointed or lower.q >= upper.q
-  @swapped(if past_edge > 0 or (past_edge == 0 and wins_tie) { lower } else { upper })
+  @orientation().to_map(if past_edge > 0 or (past_edge == 0 and wins_tie) { lower } else { upper })
 }
 
 // Returns the q of the pointed cell in a row that's nearest to x, or the greater of two.
 fn nearest_in_row(r: Int, x: Mark) -> Int { (Int(x.floor_div(grains)) - r + 1).floor_div(2) }
-
-// Flat cells are pointed ones with q and r swapped, and x and y too. These convert either way.
-internal fn Tops.swapped(self, cell: Hex) -> Hex {
-  if self is :flat { cell.mirrored(:s) } else { cell }
-}
-
-internal fn Tops.swapped_spot(self, spot: Spot) -> Spot {
-  if self is :flat { Spot { x: spot.y, y: spot.x } } else { spot }
-}
 
 // Whether a spot is inside a cell's hexagon or on its edge.
 internal spec fn Tops.contains(self, cell: Hex, spot: Spot) -> Bool {

@@ -167,7 +167,7 @@ fn Shape.scan(self, center: Hex, nearest: Int, farthest: Int) -> List<Hex> {
     for q in span.start..span.start + span.length {
       invariant @has_scanned(found, center, nearest, farthest, @rows.top + index, q)
 
-      cell = @swapped(Hex(q, @rows.top + index))
+      cell = @orientation.to_map(Hex(q, @rows.top + index))
       offset = @shortest(center, cell)
       if nearest <= offset.length() <= farthest { found.push((offset.bearing(), cell)) }
     }
@@ -188,20 +188,20 @@ fn Shape.shortest(self, from: Hex, to: Hex) -> Hex {
   claim never panics
   claim @is_shortest(from, result, to)
 
-  offset = @swapped(@seams.shortest(@rows, @swapped(to.minus(from))))
+  direct_in_rows = @orientation.to_rows(to.minus(from))
+  offset_in_rows = @seams.shortest(@rows, direct_in_rows)
+  offset = @orientation.to_map(offset_in_rows)
   prove every end: Hex { @is_same_place(end, to) == @is_same_place(to, end) } by {
-    @seams.periods(@rows)
-      .reverse(@swapped(end).q - @swapped(to).q, @swapped(end).r - @swapped(to).r)
+    (a, b) = (@orientation.to_rows(end), @orientation.to_rows(to))
+    @seams.periods(@rows).reverse(a.q - b.q, a.r - b.r)
   }
 
   prove @is_same_place(to, from.plus(offset))
   prove every end: Hex {
     if @is_same_place(to, end) { reach(offset.q, offset.r) <= steps_between(from, end) }
   } by {
-    way = @swapped(end)
-    start = @swapped(from)
-    @seams.periods(@rows)
-      .is_no_shorter(way.q - start.q, way.r - start.r, @swapped(offset), @swapped(to.minus(from)))
+    (a, b) = (@orientation.to_rows(end), @orientation.to_rows(from))
+    @seams.periods(@rows).is_no_shorter(a.q - b.q, a.r - b.r, offset_in_rows, direct_in_rows)
   }
 
   offset
@@ -222,7 +222,7 @@ spec fn Shape.has_scanned(
   q: Int,
 ) -> Bool {
   every cell: Hex {
-    is_passed = (@swapped(cell).r, @swapped(cell).q) < (r, q)
+    is_passed = (@orientation.to_rows(cell).r, @orientation.to_rows(cell).q) < (r, q)
     belongs = is_passed and @is_in_rings(center, cell, nearest, farthest)
     lists_once_if(found.map(((_, listed)) => listed), cell, belongs)
   }
@@ -306,7 +306,7 @@ proof fn Shape.the_way_back_is_no_longer(self, from: Hex, to: Hex) {
   claim @distance(to, from) <= @distance(from, to)
 
   offset = @offset_between(from, to)
-  lap = @swapped(from.plus(offset).minus(to))
+  lap = @orientation.to_rows(from.plus(offset).minus(to))
   @seams.periods(@rows).reverse(lap.q, lap.r)
   prove @locate(to.minus(offset)) == from
 }

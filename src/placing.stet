@@ -29,7 +29,10 @@ pub fn Shape.covering(layout: Layout, box: Bounds) -> Shape fails BoxError | Sha
   greatest = layout.spot_at(box.greatest) else fail BoxError.unusable_corner
   if box.least.x > box.greatest.x or box.least.y > box.greatest.y { fail BoxError.reversed }
   proof layout.keeps_in_box(box, box.least)
-  Shape { rows: rows_touching(layout.tops, least, greatest), is_by_columns: layout.tops is :flat }
+  Shape {
+    rows: rows_touching(layout.tops, least, greatest),
+    orientation: layout.tops.orientation(),
+  }
 }
 
 // Returns the map's own name for the cell under a point, or none if the point is off the map or is
@@ -62,7 +65,7 @@ pub fn Shape.bounds(self, layout: Layout) -> Bounds? {
 
     // A row is straight, so its ends reach furthest.
     for q in [span.start, span.start + span.length - 1] {
-      for corner in layout.corners(@swapped(Hex(q, @rows.top + index))) {
+      for corner in layout.corners(@orientation.to_map(Hex(q, @rows.top + index))) {
         bounds = bounds.including(corner)
       }
     }
@@ -86,7 +89,7 @@ pub fn Shape.circle(self, layout: Layout, center: Point, distance: F64) -> List<
   if distance < 0.0 { return [] }
 
   drawn = Circle(layout, center, distance, middle)
-  circle = if @is_by_columns { drawn.swapped() } else { drawn }
+  circle = if @orientation is :by_columns { drawn.swapped() } else { drawn }
   tiling = @tiling()
   if circle.is_everywhere(tiling) { return @cells() }
   @cells_in(tiling.merge(circle.runs(@rows, tiling)))
@@ -99,7 +102,9 @@ fn Shape.cells_in(self, runs: [Run]) -> List<Hex> {
   var slots = List<Size>()
   for Run { r, start, end } in runs {
     for q in start..end {
-      slots.push(@slot_of(@swapped(Hex(q, r))) else panic("a run only has cells of the map"))
+      slots.push(
+        @slot_of(@orientation.to_map(Hex(q, r))) else panic("a run only has cells of the map")
+      )
     }
   }
 

@@ -5,6 +5,7 @@ part seam_lemmas
 
 import ./hex { Hex, reach }
 import ./honeycomb { Honeycomb, is_hexagon }
+import ./orientation { Orientation }
 import ./periods { Laps, Periods }
 import ./rows { Coordinate, Rows, limit }
 import ./tiling { Tiling }
@@ -42,13 +43,12 @@ internal type Seams = open | straight(Straight) | hexagonal(Honeycomb)
 // repeats below the bottom one, with that added to its q.
 internal data Straight { width: Coordinate?, shift: Coordinate? }
 
-// `is_mirrored` says that the rows have the caller's q and r swapped.
-internal fn Seams.new(rows: Rows, wrap: Wrap, is_mirrored: Bool) -> Seams fails WrapError {
+internal fn Seams.new(rows: Rows, wrap: Wrap, orientation: Orientation) -> Seams fails WrapError {
   claim succeeds == can_join(rows, wrap)
   claim if succeeds { result.fit(rows) and result.join(rows, wrap) }
 
   if rows.size == 0 { fail :no_cells }
-  if Honeycomb.of(rows, is_mirrored) is some(honeycomb) {
+  if Honeycomb.of(rows, orientation) is some(honeycomb) {
     if wrap is :all_edges and honeycomb.fills(rows) { return :hexagonal(honeycomb) }
 
     // A single cell is also a rectangle, so it's judged as one.

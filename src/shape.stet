@@ -11,18 +11,25 @@ import ./hex {
 }
 import ./honeycomb { Honeycomb, a_hexagon_settles_its_rows, is_hexagon }
 import ./layout { Bounds, Layout, Point }
+import ./orientation { Orientation }
 import ./periods { Periods }
 import ./rows { Count, Row, Rows, ShapeError, check_size, checked_count, is_in_range }
 import ./seams { Seams, Wrap, WrapError, can_join, is_within }
 import ./stagger { Stagger }
 import ./tiling { Run, Tiling }
 
-// A rectangle of staggered columns is one of staggered rows with q and r swapped, so it's kept that
-// way. The swap is a mirror, which leaves distances and neighbors as they were.
-pub type Shape { rows: Rows, is_by_columns: Bool = false, seams: Seams = :open }
+// The rows and the seams are in row coordinates, and `orientation` converts between those and the
+// map's. A rectangle of staggered columns and a cover with flat tops are kept by columns, and any
+// other shape by rows. A wrapped hexagon has to know which, or it would wrap the mirror way and
+// have other neighbors.
+pub type Shape {
+  rows: Rows,
+  internal readonly orientation: Orientation = :by_rows,
+  seams: Seams = :open,
+}
   claim @seams.fit(@rows)
   claim if @seams.wrap() is some(wrap) { can_join(@rows, wrap) and @seams.join(@rows, wrap) }
-  claim if @seams is :hexagonal(honeycomb) { honeycomb.is_mirrored == @is_by_columns }
+  claim if @seams is :hexagonal(honeycomb) { honeycomb.orientation == @orientation }
 
 Shape is Equal
 
@@ -46,12 +53,12 @@ pub fn Shape.rectangle(width: Int, height: Int, stagger: Stagger = :odd_rows) ->
     }
   }
 
-  is_by_columns = stagger.is_by_columns()
-  length = checked_count(if is_by_columns { height } else { width })
-  lines = checked_count(if is_by_columns { width } else { height })
+  orientation = stagger.orientation()
+  length = checked_count(if orientation is :by_columns { height } else { width })
+  lines = checked_count(if orientation is :by_columns { width } else { height })
   check_size(i128(length) * lines)
   count = if length == 0 { 0 } else { lines }
-  Shape { rows: Rows(0, count, r => Row { start: -stagger.slant(r), length }), is_by_columns }
+  Shape { rows: Rows(0, count, r => Row { start: -stagger.slant(r), length }), orientation }
 }
 
 // Has `side` cells along each edge. Its top corner, or its top left one, is (0, 0).
@@ -112,14 +119,14 @@ pub fn Shape.wrapped(self, wrap: Wrap) -> Shape fails WrapError {
   claim succeeds == @can_wrap(wrap)
   claim if succeeds { result.rows == @rows and result.joined_edges() == wrap }
   claim if succeeds {
-    result.is_by_columns == @is_by_columns and result.seams.join(@rows, @wrap_of_rows(wrap))
+    result.orientation == @orientation and result.seams.join(@rows, @orientation.wrap_to_rows(wrap))
   }
 
   claim if succeeds and wrap is :all_edges {
     every cell: Hex { result.locate(cell) is not none }
   }
 
-  Shape { ..self, seams: Seams(@rows, @wrap_of_rows(wrap), @is_by_columns) }
+  Shape { ..self, seams: Seams(@rows, @orientation.wrap_to_rows(wrap), @orientation) }
 }
 
 // Returns this shape with no edges joined, and the same cells in the same slots.
@@ -139,21 +146,12 @@ pub fn Shape.unwrapped(self) -> Shape {
 pub fn Shape.joined_edges(self) -> Wrap? {
   claim (result is not none) == @is_wrapped()
 
-  @wrap_of_rows(try @seams.wrap())
+  @orientation.wrap_to_map(try @seams.wrap())
 }
 
 // Returns this shape with the same edges joined as the other has, unless it has joins of its own.
 internal fn Shape.wrapped_like(take self, other: Shape) -> Shape fails WrapError {
   if not @is_wrapped() and other.joined_edges() is some(wrap) { @wrapped(wrap) } else { self }
-}
-
-// Converts between the caller's edges and those of the rows, in either direction.
-fn Shape.wrap_of_rows(self, wrap: Wrap) -> Wrap {
-  match wrap {
-    :left_right if @is_by_columns => :top_bottom
-    :top_bottom if @is_by_columns => :left_right
-    else => wrap
-  }
 }
 
 pub fn Shape.is_wrapped(self) -> Bool { @seams is not :open }
@@ -167,13 +165,13 @@ pub fn Shape.has(self, cell: Hex) -> Bool { @slot_of(cell) is not none }
 // returns none if the cell is off the map.
 pub fn Shape.locate(self, cell: Hex) -> Hex? {
   claim never panics
-  claim if result is some(home) { @rows.holds(@swapped(home)) }
-  claim if @rows.holds(@swapped(cell)) { result == cell } else { @is_wrapped() or result is none }
+  claim if result is some(home) { @owns(home) }
+  claim if @owns(cell) { result == cell } else { @is_wrapped() or result is none }
   claim every home: Hex {
     (result == home) == (@owns(home) and @is_same_place(cell, home))
   }
 
-  @swapped(try @seams.locate(@rows, @swapped(cell)))
+  @orientation.to_map(try @seams.locate(@rows, @orientation.to_rows(cell)))
 }
 
 // Returns a cell's position in a flat list, in constant time, or none if it's off the map. Slots go
@@ -183,19 +181,21 @@ pub fn Shape.slot_of(self, cell: Hex) -> Size? {
   claim never panics
   claim if result is some(slot) { slot < @size() }
 
-  swapped = @swapped(cell)
-  @rows.slot_of(swapped) else @rows.slot_of(try @seams.fold(@rows, swapped))
+  in_rows = @orientation.to_rows(cell)
+  @rows.slot_of(in_rows) else @rows.slot_of(try @seams.fold(@rows, in_rows))
 }
 
 // Returns a cell's slot if it's inside the outline itself, without looking across a joined edge.
-internal fn Shape.own_slot_of(self, cell: Hex) -> Size? { @rows.slot_of(@swapped(cell)) }
+internal fn Shape.own_slot_of(self, cell: Hex) -> Size? {
+  @rows.slot_of(@orientation.to_rows(cell))
+}
 
 // Returns the cell that a slot belongs to, by a binary search of the rows.
 pub fn Shape.cell_at(self, slot: Int) -> Hex? {
   claim (result is not none) == (0 <= slot < @size())
   claim if result is some(cell) { @slot_of(cell) == slot }
 
-  @swapped(try @rows.cell_at(slot))
+  @orientation.to_map(try @rows.cell_at(slot))
 }
 
 // Returns all the cells, in the order of their slots.
@@ -216,11 +216,12 @@ internal fn Shape.cells_outside(self, other: Shape) -> List<Hex> {
     for q in span.start..span.start + span.length {
       invariant @is_in_slot_order(outside)
       invariant every cell: Hex {
-        is_done = (@swapped(cell).r, @swapped(cell).q) < (@rows.top + index, q)
+        is_done =
+          (@orientation.to_rows(cell).r, @orientation.to_rows(cell).q) < (@rows.top + index, q)
         outside.has(cell) == (@owns(cell) and not other.owns(cell) and is_done)
       }
 
-      cell = @swapped(Hex(q, @rows.top + index))
+      cell = @orientation.to_map(Hex(q, @rows.top + index))
       if other.own_slot_of(cell) is none { outside.push(cell) }
     }
   }
@@ -230,12 +231,12 @@ internal fn Shape.cells_outside(self, other: Shape) -> List<Hex> {
 
 // Returns what `convert` makes of each cell and its slot, in the order of the slots.
 internal fn Shape.map<T: Owned, E>(self, convert: fn(Hex, Size) -> T fails E) -> List<T> fails E {
-  @rows.map((cell, slot) => convert(@swapped(cell), slot))
+  @rows.map((cell, slot) => convert(@orientation.to_map(cell), slot))
 }
 
 // Visits each cell with its slot, in the order of the slots. It stops if `visit` fails.
 pub fn Shape.each<E>(self, visit: fn(Hex, Size) fails E) fails E {
-  @rows.each((cell, slot) => visit(@swapped(cell), slot))
+  @rows.each((cell, slot) => visit(@orientation.to_map(cell), slot))
 }
 
 // Returns the cell that's one step away, or none if either cell is off the map.
@@ -274,22 +275,19 @@ pub fn Shape.neighbors(self, cell: Hex) -> List<Hex> {
   cells
 }
 
-// Says how the rows repeat, in their own coordinates.
+// Says how the map repeats, in row coordinates.
 internal fn Shape.tiling(self) -> Tiling { @seams.tiling(@rows) }
 
-// Converts between the caller's coordinates and those of the rows, in either direction.
-internal fn Shape.swapped(self, cell: Hex) -> Hex {
-  if @is_by_columns { cell.mirrored(:s) } else { cell }
+pub spec fn Shape.can_wrap(self, wrap: Wrap) -> Bool {
+  can_join(@rows, @orientation.wrap_to_rows(wrap))
 }
 
-pub spec fn Shape.can_wrap(self, wrap: Wrap) -> Bool { can_join(@rows, @wrap_of_rows(wrap)) }
-
 // Whether a cell is inside the outline itself, and not beyond a joined edge.
-pub spec fn Shape.owns(self, cell: Hex) -> Bool { @rows.holds(@swapped(cell)) }
+pub spec fn Shape.owns(self, cell: Hex) -> Bool { @rows.holds(@orientation.to_rows(cell)) }
 
 // Whether two cells are equal, or are a whole number of laps apart across the joined edges.
 pub spec fn Shape.is_same_place(self, a: Hex, b: Hex) -> Bool {
-  @seams.is_same_place(@rows, @swapped(a), @swapped(b))
+  @seams.is_same_place(@rows, @orientation.to_rows(a), @orientation.to_rows(b))
 }
 
 // Whether `other` is a different cell of the map that's one step away in one of the directions.
@@ -317,7 +315,11 @@ pub proof fn slots_go_in_reading_order(shape: Shape, a: Hex, b: Hex) {
   claim shape.slot_of(a) is some(slot_a)
     and shape.slot_of(b) is some(slot_b)
     and (slot_a < slot_b)
-      == if shape.is_by_columns { (a.q, a.r) < (b.q, b.r) } else { (a.r, a.q) < (b.r, b.q) }
+      == if shape.orientation is :by_columns {
+        (a.q, a.r) < (b.q, b.r)
+      } else {
+        (a.r, a.q) < (b.r, b.q)
+      }
 }
 
 pub proof fn a_neighbor_leads_back(shape: Shape, cell: Hex, direction: Direction) {
@@ -326,8 +328,9 @@ pub proof fn a_neighbor_leads_back(shape: Shape, cell: Hex, direction: Direction
   }
 
   if shape.locate(cell) is some(home) and shape.neighbor(cell, direction) is some(next) {
-    step = shape.swapped(direction.offset())
-    shape.seams.leads_back(shape.rows, shape.swapped(home), step, shape.swapped(next))
+    from = shape.orientation.to_rows(home)
+    step = shape.orientation.to_rows(direction.offset())
+    shape.seams.leads_back(shape.rows, from, step, shape.orientation.to_rows(next))
   }
 }
 

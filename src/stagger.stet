@@ -1,6 +1,7 @@
 // Converts between the two slanted axes and the staggered rows and columns of a printed map.
 
 import ./hex { Hex }
+import ./orientation { Orientation }
 
 // Says which rows are pushed half a cell to the right, or which columns half a cell down. Staggered
 // rows suit hexagons with a point at the top, and staggered columns suit those with a flat top.
@@ -12,7 +13,7 @@ pub data Staggered { column: Int, row: Int }
 pub fn Staggered.new(column: Int, row: Int) -> Staggered { Staggered { column, row } }
 
 pub fn Stagger.to_hex(self, cell: Staggered) -> Hex {
-  if @is_by_columns() {
+  if @orientation() is :by_columns {
     Hex(cell.column, cell.row - @slant(cell.column))
   } else {
     Hex(cell.column - @slant(cell.row), cell.row)
@@ -20,14 +21,16 @@ pub fn Stagger.to_hex(self, cell: Staggered) -> Hex {
 }
 
 pub fn Stagger.from_hex(self, cell: Hex) -> Staggered {
-  if @is_by_columns() {
+  if @orientation() is :by_columns {
     Staggered { column: cell.q, row: cell.r + @slant(cell.q) }
   } else {
     Staggered { column: cell.q + @slant(cell.r), row: cell.r }
   }
 }
 
-internal fn Stagger.is_by_columns(self) -> Bool { self is :odd_columns | :even_columns }
+internal fn Stagger.orientation(self) -> Orientation {
+  if self is :odd_columns | :even_columns { :by_columns } else { :by_rows }
+}
 
 // Returns how many whole cells the slanted axis has drifted by at this row or column.
 internal fn Stagger.slant(self, line: Int) -> Int {

@@ -3,7 +3,7 @@ import ./samples { Sample, all_samples }
 fn Sample.reached_by(self, runs: [Run]) -> List<Hex> {
   runs
     .flat_map(run => List.filled_by(run.end - run.start, along => Hex(run.start + along, run.r)))
-    .filter_map(cell => @shape.locate(@shape.swapped(cell)))
+    .filter_map(cell => @shape.locate(@shape.orientation.to_map(cell)))
 }
 
 type Small = Int where -20 <= it <= 20
@@ -24,8 +24,9 @@ test "an offset first leads back after as many as the tiling says" {
     count = sample.shape.tiling().repeats_after(offset)
     expect (count is none) == (sample.periods.size < 2)
     for laps in 1..=(count else 0) {
-      expect sample.repeats_by(sample.shape.swapped(Hex(laps * offset.q, laps * offset.r)))
-        == (laps == count)
+      expect sample.repeats_by(
+        sample.shape.orientation.to_map(Hex(laps * offset.q, laps * offset.r))
+      ) == (laps == count)
     }
   }
 }

@@ -66,13 +66,13 @@ pub proof fn every_hexagon_wraps_the_same_way(plain: Shape, center: Hex, radius:
       }
     }
   } by {
-    usual = Honeycomb { center: Hex(0, 0), radius, is_mirrored: false }
-    mirrored = Honeycomb { ..usual, is_mirrored: true }
-    usual.mirrors(mirrored, a.q - b.q, a.r - b.r)
-    mirrored.mirrors(usual, a.r - b.r, a.q - b.q)
+    by_rows = Honeycomb { center: Hex(0, 0), radius, orientation: :by_rows }
+    by_columns = Honeycomb { ..by_rows, orientation: :by_columns }
+    by_rows.mirrors(by_columns, a.q - b.q, a.r - b.r)
+    by_columns.mirrors(by_rows, a.r - b.r, a.q - b.q)
   }
 
-  a_hexagon_settles_its_rows(plain.rows, plain.swapped(center), radius)
+  a_hexagon_settles_its_rows(plain.rows, plain.orientation.to_rows(center), radius)
   prove if plain.can_wrap(:all_edges) {
     plain.rows.spans.size == 2 * radius + 1 and is_hexagon(plain.rows)
   }

@@ -3,6 +3,7 @@
 
 import ./hex { Hex }
 import ./layout { Layout, Point }
+import ./orientation { Orientation }
 import ./rows { Rows }
 import ./tiling { Run, Tiling }
 
@@ -25,21 +26,26 @@ const farthest_copy = 1 << 51
 // center is on the rim.
 const rim_allowance = 1e-9
 
-// `middle` is the cell under the center, and `radius` includes the allowance.
-internal type Circle { layout: Layout, center: Point, radius: F64, middle: Hex }
-
-internal fn Circle.new(layout: Layout, center: Point, distance: F64, middle: Hex) -> Circle {
-  Circle { layout, center, radius: distance + distance * rim_allowance, middle }
+// A circle is drawn on the map, but it's searched along the shape's rows. So `layout` and `center`
+// are the caller's, and `middle`, which is the cell under the center, is in row coordinates. So are
+// the cells and runs that its methods take and give. `radius` includes the allowance.
+internal type Circle {
+  layout: Layout,
+  center: Point,
+  radius: F64,
+  orientation: Orientation,
+  middle: Hex,
 }
 
-// Swaps x with y and q with r, which suits a shape that's kept by its columns.
-internal fn Circle.swapped(self) -> Circle {
-  Circle {
-    layout: @layout.swapped(),
-    center: Point(@center.y, @center.x),
-    radius: @radius,
-    middle: @middle.mirrored(:s),
-  }
+internal fn Circle.new(
+  layout: Layout,
+  center: Point,
+  distance: F64,
+  orientation: Orientation,
+  under_center: Hex,
+) -> Circle {
+  radius = distance + distance * rim_allowance
+  Circle { layout, center, radius, orientation, middle: orientation.to_rows(under_center) }
 }
 
 // Whether it's plain that the circle has a copy of every cell. No step is longer than a cell's
@@ -60,8 +66,8 @@ fn Circle.is_in_a_gap(self) -> Bool {
 internal fn Circle.runs(self, rows: Rows, tiling: Tiling) -> List<Run> {
   if @is_in_a_gap() { return [] }
 
-  reach = @reach(tiling)
-  var top = @middle.r - reach.r, bottom = @middle.r + reach.r
+  extent = @search_extent(tiling)
+  var top = @middle.r - extent.r, bottom = @middle.r + extent.r
   if tiling.down is none {
     top = max(top, rows.top)
     bottom = min(bottom, rows.top + rows.spans.size - 1)
@@ -70,7 +76,7 @@ internal fn Circle.runs(self, rows: Rows, tiling: Tiling) -> List<Run> {
   var runs = List<Run>()
   if tiling.width is not none {
     for r in top..=bottom {
-      @add_part(edit runs, Run { r, start: @middle.q - reach.q, end: @middle.q + reach.q + 1 })
+      @add_part(edit runs, Run { r, start: @middle.q - extent.q, end: @middle.q + extent.q + 1 })
     }
   } else {
     for r in top..=min(bottom, top + rows.spans.size - 1) {
@@ -87,30 +93,43 @@ internal fn Circle.runs(self, rows: Rows, tiling: Tiling) -> List<Run> {
 }
 
 // Returns how far from `middle` a cell's nearest copy can be in q and in r, if it's in the circle.
-fn Circle.reach(self, tiling: Tiling) -> Hex {
-  if @layout.tops is :flat {
-    return @swapped()
-      .pointed_reach(offset => tiling.repeats_after(offset.mirrored(:s)))
-      .mirrored(:s)
+// It's worked out on the map, where pointed cells are drawn in rows and flat ones in columns. Any
+// layout goes with any shape, so those lines needn't be the ones that the shape is kept by.
+fn Circle.search_extent(self, tiling: Tiling) -> Hex {
+  // The axes slant, so every two lines add a cell to the extent along them.
+  on_map = match @layout.tops {
+    :pointed => {
+      cells = @cells_along(@layout.width(), @lap(tiling, Hex(1, 0)))
+      rows = @lines_across(@layout.height(), @lap(tiling, Hex(-1, 2)))
+      Hex(cells + rows / 2, rows)
+    }
+    :flat => {
+      cells = @cells_along(@layout.height(), @lap(tiling, Hex(0, 1)))
+      columns = @lines_across(@layout.width(), @lap(tiling, Hex(2, -1)))
+      Hex(columns, cells + columns / 2)
+    }
   }
 
-  @pointed_reach(offset => tiling.repeats_after(offset))
+  @orientation.to_rows(on_map)
 }
 
-fn Circle.pointed_reach(self, repeats_after: fn(Hex) -> Int?) -> Hex {
-  // With all its edges joined, a map also repeats due east and due south, however it slants. The
-  // nearest copy is within half of each of those laps. Due south is two rows at a time.
-  cells = (@radius / @layout.width()).to_int_clamped(
-    0,
-    (repeats_after(Hex(1, 0)) else (2 * farthest_copy)) / 2,
-  )
-  rows = (@radius / (0.75 * @layout.height())).to_int_clamped(
-    0,
-    repeats_after(Hex(-1, 2)) else farthest_copy,
-  )
+// With all its edges joined, a map repeats due east and due south, however it slants, and the
+// nearest copy of a cell is within half of each of those laps. This returns how many of a step make
+// a lap. The step is in map coordinates.
+fn Circle.lap(self, tiling: Tiling, step_on_map: Hex) -> Int? {
+  tiling.repeats_after(@orientation.to_rows(step_on_map))
+}
 
-  // The extra cells are for the fractions that were dropped, and the center's place in its cell.
-  Hex(cells + rows / 2 + 3, rows + 2)
+// Returns how many cells to search along a drawn row or column. The extra ones, here and below, are
+// for the fractions that are dropped, and for the center's place in its cell.
+fn Circle.cells_along(self, cell_size: F64, lap: Int?) -> Int {
+  (@radius / cell_size).to_int_clamped(0, (lap else (2 * farthest_copy)) / 2) + 2
+}
+
+// Returns how many drawn rows or columns to search. They're three quarters of a cell apart, and a
+// step straight across them passes two, so half a lap is `lap` of them.
+fn Circle.lines_across(self, cell_size: F64, lap: Int?) -> Int {
+  (@radius / (0.75 * cell_size)).to_int_clamped(0, lap else farthest_copy) + 2
 }
 
 // Adds what the circle has of a row's copies, down to the row `bottom`. The first is `laps` down.
@@ -140,7 +159,7 @@ fn Circle.add_part(self, edit runs: List<Run>, run: Run) {
 
 // Returns how many steps a walk takes to draw level with the center or pass it, up to `most`.
 fn Circle.steps_to_pass(self, from: Hex, step: Hex, most: Int) -> Int {
-  heading = @layout.heading(step)
+  heading = @layout.heading(@orientation.to_map(step))
   most.partition_point(count => {
     (x, y) = @offset_to(Hex(from.q + count * step.q, from.r + count * step.r))
     x * heading.x + y * heading.y < 0.0
@@ -154,6 +173,6 @@ fn Circle.has(self, cell: Hex) -> Bool {
 
 // This goes by the center that a caller would get, so a circle of no size there has its cell.
 fn Circle.offset_to(self, cell: Hex) -> (F64, F64) {
-  Point { x, y } = @layout.center(cell)
+  Point { x, y } = @layout.center(@orientation.to_map(cell))
   (x - @center.x, y - @center.y)
 }

@@ -89,11 +89,6 @@ internal fn Layout.heading(self, offset: Hex) -> Point {
   Point(x / length, y / length)
 }
 
-// Returns the mirror image that has x and y swapped, and q and r too.
-internal fn Layout.swapped(self) -> Layout {
-  Layout { tops: if @tops is :flat { :pointed } else { :flat }, x: @y, y: @x }
-}
-
 fn Layout.point_at(self, node: Node) -> Point {
   Point(@x.coordinate(node.x), @y.coordinate(node.y))
 }

@@ -84,12 +84,11 @@ pub fn Shape.circle(self, layout: Layout, center: Point, distance: F64) -> List<
     @is_in_slot_order(result) and (distance >= 0.0 or result.is_empty())
   }
 
-  middle = layout.cell_under(center) else fail :unusable_point
+  under_center = layout.cell_under(center) else fail :unusable_point
   if distance.is_nan() { fail :nan_distance }
   if distance < 0.0 { return [] }
 
-  drawn = Circle(layout, center, distance, middle)
-  circle = if @orientation is :by_columns { drawn.swapped() } else { drawn }
+  circle = Circle(layout, center, distance, @orientation, under_center)
   tiling = @tiling()
   if circle.is_everywhere(tiling) { return @cells() }
   @cells_in(tiling.merge(circle.runs(@rows, tiling)))

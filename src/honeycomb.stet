@@ -5,6 +5,7 @@ import ./hex { Hex, reach, steps_between }
 import ./orientation { Orientation }
 import ./periods { Laps, Periods }
 import ./rows { Count, Rows, limit }
+import ./tiling { Tiling }
 
 // The copies can fit in two ways, which are mirror images, and on the map every hexagon takes the
 // same one. A Honeycomb is in row coordinates, so if the map is by columns, it takes the other.
@@ -103,8 +104,14 @@ fn Honeycomb.rise(self) -> Int {
   if @orientation is :by_columns { @radius + 1 } else { @radius }
 }
 
+// A row of the plane passes every cell of a hexagon before it repeats, so the hexagon is a tiling
+// of one row.
+internal fn Honeycomb.tiling(self, rows: Rows) -> Tiling {
+  Tiling { width: rows.size, down: @one_row_down(), farthest: @radius }
+}
+
 // Returns the offset to a copy that's one row lower.
-internal fn Honeycomb.one_row_down(self) -> Hex {
+fn Honeycomb.one_row_down(self) -> Hex {
   Hex(if @orientation is :by_columns { -3 * @radius - 2 } else { 3 * @radius + 1 }, 1)
 }
 
@@ -149,6 +156,17 @@ internal proof fn Honeycomb.leads_back(self, rows: Rows, from: Hex, step: Hex, t
 
   claim @fold(to.minus(step)) == from
   claim if rows.holds(to.minus(step)) { to.minus(step) == from }
+}
+
+internal proof fn Honeycomb.folds_home(self, rows: Rows, cell: Hex, home: Hex) {
+  require @fits(rows), rows.holds(home), @periods().make_up(cell.q - home.q, cell.r - home.r)
+
+  claim if rows.holds(cell) { cell == home } else { @fold(cell) == home }
+
+  folded = @fold(cell)
+  @periods().subtract(cell.q - home.q, cell.r - home.r, cell.q - folded.q, cell.r - folded.r)
+  @copies_are_apart(folded.q - home.q, folded.r - home.r)
+  @copies_are_apart(cell.q - home.q, cell.r - home.r)
 }
 
 proof fn Honeycomb.nearest_copies_repeat(self, q: Int, r: Int) {
@@ -206,7 +224,7 @@ internal proof fn a_hexagon_settles_its_rows(rows: Rows, center: Hex, radius: Co
 }
 
 // No two copies of the hexagon overlap.
-internal proof fn Honeycomb.copies_are_apart(self, q: Int, r: Int) {
+proof fn Honeycomb.copies_are_apart(self, q: Int, r: Int) {
   require @periods().make_up(q, r)
 
   claim (q == 0 and r == 0) or reach(q, r) > 2 * @radius

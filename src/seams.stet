@@ -1,13 +1,12 @@
 // Joins the opposite edges of a stack of rows. A wrapped map is one tile of a pattern that repeats
 // without turning, and a cell in any other tile stands for the same cell in this one.
 
-part seam_lemmas
-
 import ./hex { Hex, reach }
 import ./honeycomb { Honeycomb, is_hexagon }
 import ./orientation { Orientation }
-import ./periods { Laps, Periods }
-import ./rows { Coordinate, Rows, limit }
+import ./periods { Periods }
+import ./rows { Coordinate, Rows }
+import ./straight { Straight, is_within }
 import ./tiling { Tiling }
 
 // Says which edges of a map are joined.
@@ -38,10 +37,6 @@ WrapError is Shown {
 }
 
 internal type Seams = open | straight(Straight) | hexagonal(Honeycomb)
-
-// If there's a width, each row repeats after that many cells. If there's a shift, the top row
-// repeats below the bottom one, with that added to its q.
-internal data Straight { width: Coordinate?, shift: Coordinate? }
 
 internal fn Seams.new(rows: Rows, wrap: Wrap, orientation: Orientation) -> Seams fails WrapError {
   claim succeeds == can_join(rows, wrap)
@@ -127,53 +122,11 @@ internal fn Seams.fold(self, rows: Rows, cell: Hex) -> Hex? {
   }
 }
 
-// This works in i128, so that any Hex can be looked up.
-fn Straight.fold(self, rows: Rows, cell: Hex) -> Hex? {
-  proved require @fits(rows)
-
-  claim never panics
-  claim if result is some(home) {
-    rows.holds(home) and @periods(rows).make_up(cell.q - home.q, cell.r - home.r)
-  }
-
-  var q = i128(cell.q), index = i128(cell.r) - rows.top
-  if @shift is some(shift) {
-    q -= index.floor_div(rows.spans.size) * shift
-    index = index.floor_mod(rows.spans.size)
-  }
-
-  if not (0 <= index < rows.spans.size) { return none }
-  span = rows.spans[Int(index)]
-  along = if @width is some(width) { (q - span.start).floor_mod(width) } else { q - span.start }
-  if not (0 <= along < span.length) { return none }
-  proof @periods(rows).go_around(
-    if @width is some(width) { (q - span.start).floor_div(width) } else { 0 },
-    (cell.r - rows.top).floor_div(rows.spans.size),
-  )
-
-  Hex(span.start + Int(along), rows.top + Int(index))
-}
-
 internal fn Seams.tiling(self, rows: Rows) -> Tiling {
   match self {
     :open => Tiling {}
-    :straight(Straight { width, shift }) => Tiling {
-      width: width.map(cells => Int(cells)),
-      down: shift.map(q => Hex(q, rows.spans.size)),
-      farthest: if width is some(cells) and shift is not none {
-        cells + rows.spans.size
-      } else {
-        none
-      },
-    }
-
-    // A row of the plane passes every cell of a hexagon before it repeats, so the hexagon is a
-    // tiling of one row.
-    :hexagonal(honeycomb) => Tiling {
-      width: rows.size,
-      down: honeycomb.one_row_down(),
-      farthest: honeycomb.radius,
-    }
+    :straight(straight) => straight.tiling(rows)
+    :hexagonal(honeycomb) => honeycomb.tiling(rows)
   }
 }
 
@@ -197,62 +150,6 @@ internal fn Seams.shortest(self, rows: Rows, offset: Hex) -> Hex {
   }
 }
 
-fn Straight.shortest(self, rows: Rows, offset: Hex) -> Hex {
-  proved require @fits(rows), is_within(rows, offset)
-
-  claim never panics
-  claim @periods(rows).is_shortest(result, offset)
-
-  direct = @most_upright(offset)
-  proof @periods(rows).go_around(@widths_in(offset.q - direct.q), 0)
-  shift = @shift else return direct
-  laps = offset.r.sign()
-  around = @most_upright(offset.minus(Hex(laps * shift, laps * rows.spans.size)))
-  proof @periods(rows).go_around(@widths_in(offset.q - laps * shift - around.q), laps)
-  prove every way: Laps {
-    q = offset.q - way.across * (@width else 0)
-    reach(q - way.down * shift, offset.r - way.down * rows.spans.size)
-      >= min(reach(direct.q, direct.r), reach(around.q, around.r))
-  } by {
-    one_lap_is_enough(
-      offset.q - way.across * (@width else 0),
-      offset.r,
-      shift,
-      rows.spans.size,
-      way.down,
-    )
-  }
-
-  if around.length() < direct.length() { around } else { direct }
-}
-
-// Takes whole widths off an offset, until it points as nearly straight up or down as it can.
-fn Straight.most_upright(self, offset: Hex) -> Hex {
-  proved require (@width else 1) > 0, offset.q.abs() <= 4 * limit, offset.r.abs() <= 2 * limit
-
-  claim never panics
-  claim result.r == offset.r
-    and offset.q - result.q == @widths_in(offset.q - result.q) * (@width else 0)
-  claim every way: Laps {
-    reach(result.q, result.r) <= reach(offset.q - way.across * (@width else 0), offset.r)
-  }
-
-  width = @width else return offset
-  half_cells = 2 * offset.q + offset.r
-  if half_cells.abs() <= width { return offset }
-  laps = half_cells.sign() * ((half_cells.abs() + width - 1) / (2 * width))
-  Hex(offset.q - laps * width, offset.r)
-}
-
-spec fn Straight.widths_in(self, q: Int) -> Int {
-  if @width is some(width) and width > 0 { q / width } else { 0 }
-}
-
-// Whether an offset is short enough to be between two cells of the rows.
-internal spec fn is_within(rows: Rows, offset: Hex) -> Bool {
-  offset.r.abs() < rows.spans.size and offset.q.abs() <= 3 * limit
-}
-
 // Whether two cells of the plane are the same cell of the repeating pattern.
 internal spec fn Seams.is_same_place(self, rows: Rows, a: Hex, b: Hex) -> Bool {
   @periods(rows).make_up(a.q - b.q, a.r - b.r)
@@ -263,13 +160,6 @@ internal spec fn Seams.periods(self, rows: Rows) -> Periods {
     :open => Periods { across: Hex(0, 0), down: Hex(0, 0) }
     :straight(straight) => straight.periods(rows)
     :hexagonal(honeycomb) => honeycomb.periods()
-  }
-}
-
-spec fn Straight.periods(self, rows: Rows) -> Periods {
-  Periods {
-    across: Hex(@width else 0, 0),
-    down: if @shift is some(shift) { Hex(shift, rows.spans.size) } else { Hex(0, 0) },
   }
 }
 
@@ -330,14 +220,28 @@ internal spec fn Seams.fit(self, rows: Rows) -> Bool {
   }
 }
 
-spec fn Straight.fits(self, rows: Rows) -> Bool {
-  (if @width is some(width) {
-    width > 0 and every span in rows.spans { span.length == width }
-  })
-    and if @shift is some(shift) {
-      rows.spans.size > 0
-        and (shift == 0 or 2 * shift == -rows.spans.size or shift == -rows.spans.size)
-        and rows.spans[0].length == rows.spans[rows.spans.size - 1].length
-        and -1 <= rows.spans[0].start + shift - rows.spans[rows.spans.size - 1].start <= 0
+internal proof fn Seams.leads_back(self, rows: Rows, from: Hex, step: Hex, to: Hex) {
+  require @fit(rows), rows.holds(from), step.length() == 1, @locate(rows, from.plus(step)) == to
+
+  claim @locate(rows, to.minus(step)) == from
+
+  if not rows.holds(from.plus(step)) {
+    match self {
+      :open => {}
+      :straight(straight) => straight.leads_back(rows, from, step, to)
+      :hexagonal(honeycomb) => honeycomb.leads_back(rows, from, step, to)
     }
+  }
+}
+
+proof fn Seams.folds_home(self, rows: Rows, cell: Hex, home: Hex) {
+  require @fit(rows), rows.holds(home), @is_same_place(rows, cell, home)
+
+  claim if rows.holds(cell) { cell == home } else { @fold(rows, cell) == home }
+
+  match self {
+    :open => {}
+    :straight(straight) => straight.folds_home(rows, cell, home)
+    :hexagonal(honeycomb) => honeycomb.folds_home(rows, cell, home)
+  }
 }

@@ -14,7 +14,7 @@ import ./layout { Bounds, Layout, Point }
 import ./orientation { Orientation }
 import ./periods { Periods }
 import ./rows { Count, Row, Rows, ShapeError, check_size, checked_count, is_in_range }
-import ./seams { Seams, Wrap, WrapError, can_join, is_within }
+import ./seams { Seams, Wrap, WrapError, can_join }
 import ./stagger { Stagger }
 import ./tiling { Run, Tiling }
 

@@ -4,6 +4,7 @@ pub module
 
 import ./src/circle
 import ./src/cover
+import ./src/edges
 import ./src/grid
 import ./src/hex
 import ./src/layout
@@ -11,7 +12,6 @@ import ./src/mesh
 import ./src/region
 import ./src/rows
 import ./src/ruler
-import ./src/seams
 import ./src/shape
 import ./src/stagger
 
@@ -26,8 +26,8 @@ pub type Pointing = shape.Pointing
 pub type Row = rows.Row
 pub type ShapeError = rows.ShapeError
 pub type OffMap = shape.OffMap
-pub type Wrap = seams.Wrap
-pub type WrapError = seams.WrapError
+pub type Wrap = edges.Wrap
+pub type WrapError = edges.WrapError
 
 pub type Grid<T: Owned> = grid.Grid<T>
 pub type WrongCount = grid.WrongCount

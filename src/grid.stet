@@ -2,10 +2,10 @@
 
 part binning
 
+import ./edges { Wrap, WrapError }
 import ./hex { Hex }
 import ./layout { Layout, Point }
 import ./region { Offset, Region }
-import ./seams { Wrap, WrapError }
 import ./shape { OffMap, Shape }
 
 pub type Grid<T: Owned> { pub readonly shape: Shape, slots: List<T> }

@@ -8,9 +8,9 @@
 // The swap is a mirror. It keeps distances, and keeps cells that touch together, but it reverses
 // anything that has a handedness, such as the way that a hexagon wraps (see Honeycomb).
 
+import ./edges { Wrap }
 import ./hex { Hex }
 import ./mesh { Spot }
-import ./seams { Wrap }
 
 // Says which way cells lie on the map. If that's `by_rows`, the two kinds of coordinates agree.
 internal type Orientation = by_rows | by_columns

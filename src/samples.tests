@@ -1,11 +1,11 @@
 // What the tests share: helpers that build maps, small shapes of every kind for tests that try them
 // all, and a plain model of how those wrap.
 
+import ./edges { Wrap, WrapError }
 import ./grid { Grid }
 import ./hex { Hex }
 import ./layout { Bounds, Layout, Point }
 import ./rows { Row }
-import ./seams { Wrap, WrapError }
 import ./shape { Shape }
 import ./stagger { Stagger, Staggered }
 

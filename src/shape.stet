@@ -4,6 +4,7 @@ part line_lemmas, nearby, placing, wrapping
 
 import ./circle { Circle, CircleError }
 import ./cover { BoxError, rows_touching, touches }
+import ./edges { Wrap, WrapError }
 import ./grid { Grid, Unbinned }
 import ./hex {
   Bearing, Direction, Hex, only_the_ends_are_passed_there, is_line, lists_once_if, passes, reach,
@@ -14,9 +15,10 @@ import ./layout { Bounds, Layout, Point }
 import ./orientation { Orientation }
 import ./periods { Periods }
 import ./rows { Count, Row, Rows, ShapeError, check_size, checked_count, is_in_range }
-import ./seams { Seams, Wrap, WrapError, can_join }
+import ./seams { Seams }
 import ./stagger { Stagger }
 import ./tiling { Run, Tiling }
+import ./wrap_rules { can_join, choose_seams, joins_as_asked }
 
 // The rows and the seams are in row coordinates, and `orientation` converts between those and the
 // map's. A rectangle of staggered columns and a cover with flat tops are kept by columns, and any
@@ -28,7 +30,9 @@ pub type Shape {
   seams: Seams = :open,
 }
   claim @seams.fit(@rows)
-  claim if @seams.wrap() is some(wrap) { can_join(@rows, wrap) and @seams.join(@rows, wrap) }
+  claim if @seams.wrap() is some(wrap) {
+    can_join(@rows, wrap) and joins_as_asked(@seams, @rows, wrap)
+  }
   claim if @seams is :hexagonal(honeycomb) { honeycomb.orientation == @orientation }
 
 Shape is Equal
@@ -119,14 +123,15 @@ pub fn Shape.wrapped(self, wrap: Wrap) -> Shape fails WrapError {
   claim succeeds == @can_wrap(wrap)
   claim if succeeds { result.rows == @rows and result.joined_edges() == wrap }
   claim if succeeds {
-    result.orientation == @orientation and result.seams.join(@rows, @orientation.wrap_to_rows(wrap))
+    result.orientation == @orientation
+      and joins_as_asked(result.seams, @rows, @orientation.wrap_to_rows(wrap))
   }
 
   claim if succeeds and wrap is :all_edges {
     every cell: Hex { result.locate(cell) is not none }
   }
 
-  Shape { ..self, seams: Seams(@rows, @orientation.wrap_to_rows(wrap), @orientation) }
+  Shape { ..self, seams: choose_seams(@rows, @orientation.wrap_to_rows(wrap), @orientation) }
 }
 
 // Returns this shape with no edges joined, and the same cells in the same slots.

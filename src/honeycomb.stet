@@ -4,7 +4,7 @@
 import ./hex { Hex, reach, steps_between }
 import ./orientation { Orientation }
 import ./periods { Laps, Periods }
-import ./rows { Count, Rows, limit }
+import ./rows { Count, Rows, Span, limit }
 import ./tiling { Tiling }
 
 // The copies can fit in two ways, which are mirror images, and on the map every hexagon takes the
@@ -12,30 +12,29 @@ import ./tiling { Tiling }
 internal data Honeycomb { center: Hex, radius: Count, orientation: Orientation }
   where -limit <= center.q <= limit and -limit <= center.r <= limit
 
-// Returns none unless the cells are a hexagon, which may be centered anywhere. There may be empty
-// rows above and below it.
+// Returns none unless the rows are a hexagon, which may be centered anywhere.
 internal fn Honeycomb.of(rows: Rows, orientation: Orientation) -> Honeycomb? {
-  claim is_hexagon(rows) == (result is some(honeycomb) and honeycomb.fills(rows))
+  claim (result is not none) == is_hexagon(rows)
   claim if result is some(honeycomb) {
-    honeycomb.fits(rows) == honeycomb.fills(rows) and honeycomb.orientation == orientation
+    honeycomb.fits(rows) and honeycomb.orientation == orientation
   }
 
-  first = try rows.spans.find_where(span => span.length > 0)
-  last = try rows.spans.find_last_where(span => span.length > 0)
-  spans = rows.spans[first..=last]
-  if spans.size % 2 == 0 { return none }
-  radius = spans.size / 2
-  center = Hex(spans[0].start, rows.top + first + radius)
-  for index, span in spans {
-    if span.start != center.q - min(index, radius) { return none }
-    if span.length != spans.size - (index - radius).abs() { return none }
-  }
-
-  Honeycomb { center, radius, orientation }
+  if not spell_a_hexagon(rows.spans) { return none }
+  radius = rows.spans.size / 2
+  Honeycomb { center: Hex(rows.spans[0].start, rows.top + radius), radius, orientation }
 }
 
-// Whether the rows that it was found in have no empty ones.
-internal fn Honeycomb.fills(self, rows: Rows) -> Bool { rows.spans.size == 2 * @radius + 1 }
+// Whether each span is a row of one hexagon, from its top to its bottom.
+internal fn spell_a_hexagon(spans: [Span]) -> Bool {
+  if spans.size % 2 == 0 { return false }
+  radius = spans.size / 2
+  for index, span in spans {
+    if span.start != spans[0].start - min(index, radius) { return false }
+    if span.length != spans.size - (index - radius).abs() { return false }
+  }
+
+  true
+}
 
 // Returns the cell of the hexagon that this one stands for.
 internal fn Honeycomb.fold(self, cell: Hex) -> Hex {

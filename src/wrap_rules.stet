@@ -1,9 +1,9 @@
 // Decides which shapes can wrap, and by which seams. All of this is in row coordinates.
 
 import ./edges { Wrap, WrapError }
-import ./honeycomb { Honeycomb, is_hexagon }
+import ./honeycomb { Honeycomb, is_hexagon, spell_a_hexagon }
 import ./orientation { Orientation }
-import ./rows { Coordinate, Rows }
+import ./rows { Coordinate, Rows, Span }
 import ./seams { Seams }
 import ./straight { Straight }
 
@@ -12,15 +12,16 @@ internal fn choose_seams(rows: Rows, wrap: Wrap, orientation: Orientation) -> Se
   claim succeeds == can_join(rows, wrap)
   claim if succeeds { result.fit(rows) and joins_as_asked(result, rows, wrap) }
 
-  if rows.size == 0 { fail :no_cells }
-  if Honeycomb.of(rows, orientation) is some(honeycomb) {
-    if wrap is :all_edges and honeycomb.fills(rows) { return :hexagonal(honeycomb) }
+  find_seams(rows, wrap, orientation) catch mismatch { fail refusal_for(rows, wrap, mismatch) }
+}
 
-    // A single cell is also a rectangle, so it's judged as one.
-    if honeycomb.radius > 0 {
-      if not honeycomb.fills(rows) { fail :hexagon_has_empty_rows }
-      fail :hexagon_needs_all_edges
-    }
+// What stopped the edges from meeting. `refusal_for` turns it into a reason for the caller.
+type Mismatch = no_cells | lengths | positions
+
+fn find_seams(rows: Rows, wrap: Wrap, orientation: Orientation) -> Seams fails Mismatch {
+  if rows.size == 0 { fail :no_cells }
+  if wrap is :all_edges and Honeycomb.of(rows, orientation) is some(honeycomb) {
+    return :hexagonal(honeycomb)
   }
 
   :straight(Straight {
@@ -29,17 +30,17 @@ internal fn choose_seams(rows: Rows, wrap: Wrap, orientation: Orientation) -> Se
   })
 }
 
-fn common_width(rows: Rows) -> Coordinate fails WrapError {
+fn common_width(rows: Rows) -> Coordinate fails Mismatch {
   width = rows.spans[0].length
-  if rows.spans.any(span => span.length != width) { fail :unequal_edges }
+  if rows.spans.any(span => span.length != width) { fail :lengths }
   width
 }
 
-fn vertical_shift(rows: Rows) -> Coordinate fails WrapError {
+fn vertical_shift(rows: Rows) -> Coordinate fails Mismatch {
   height = rows.spans.size
   first = rows.spans[0]
   last = rows.spans[height - 1]
-  if first.length != last.length or first.length == 0 { fail :unequal_edges }
+  if first.length != last.length or first.length == 0 { fail :lengths }
 
   // Going straight down takes 1 off q for every two rows. The top row then has to come out half a
   // cell to one side of the bottom row.
@@ -52,9 +53,31 @@ fn vertical_shift(rows: Rows) -> Coordinate fails WrapError {
     if every index, span in rows.spans { span.start == first.start - index } { return -height }
   }
 
-  if height % 2 == 0 { fail :offset_edges }
-  fail :misaligned_edges
+  fail :positions
 }
+
+// A hexagon is told the rule for hexagons, since its mismatch wouldn't say what to do instead.
+fn refusal_for(rows: Rows, wrap: Wrap, mismatch: Mismatch) -> WrapError {
+  match mismatch {
+    :no_cells => :no_cells
+    _ if is_hexagon_with_empty_rows(rows) => :hexagon_has_empty_rows
+    _ if wrap is not :all_edges and is_hexagon_of_several_cells(rows.spans) =>
+      :hexagon_needs_all_edges
+    :lengths => :unequal_edges
+    :positions if rows.spans.size % 2 == 0 => :offset_edges
+    :positions => :misaligned_edges
+  }
+}
+
+fn is_hexagon_with_empty_rows(rows: Rows) -> Bool {
+  first = rows.spans.find_where(span => span.length > 0) else return false
+  last = rows.spans.find_last_where(span => span.length > 0) else return false
+  between = rows.spans[first..=last]
+  between.size < rows.spans.size and is_hexagon_of_several_cells(between)
+}
+
+// A single cell doesn't count. It's also a rectangle, and is refused as one.
+fn is_hexagon_of_several_cells(spans: [Span]) -> Bool { spans.size > 1 and spell_a_hexagon(spans) }
 
 // Whether the rows may be wrapped. This is the table in README.md.
 internal spec fn can_join(rows: Rows, wrap: Wrap) -> Bool {

@@ -116,51 +116,6 @@ pub fn Shape.of_rows(rows: [Row], top: Int = 0) -> Shape fails ShapeError {
   Shape { rows: Rows(top, rows.size, r => rows[r - top]) }
 }
 
-// Returns this shape with the given edges joined, in place of any that were. Every lookup in it
-// then accepts a cell beyond those edges, as another name for the cell that it wraps to.
-pub fn Shape.wrapped(self, wrap: Wrap) -> Shape fails WrapError {
-  claim never panics
-  claim succeeds == @can_wrap(wrap)
-  claim if succeeds { result.rows == @rows and result.joined_edges() == wrap }
-  claim if succeeds {
-    result.orientation == @orientation
-      and joins_as_asked(result.seams, @rows, @orientation.wrap_to_rows(wrap))
-  }
-
-  claim if succeeds and wrap is :all_edges {
-    every cell: Hex { result.locate(cell) is not none }
-  }
-
-  Shape { ..self, seams: choose_seams(@rows, @orientation.wrap_to_rows(wrap), @orientation) }
-}
-
-// Returns this shape with no edges joined, and the same cells in the same slots.
-pub fn Shape.unwrapped(self) -> Shape {
-  claim never panics
-  claim result.joined_edges() is none and result.size() == @size()
-  claim every cell: Hex {
-    result.slot_of(cell) == if @owns(cell) { @slot_of(cell) } else { none }
-  }
-
-  claim @is_wrapped() or result == self
-
-  Shape { ..self, seams: :open }
-}
-
-// Says which edges are joined, as they were given to `wrapped`, or returns none if none are.
-pub fn Shape.joined_edges(self) -> Wrap? {
-  claim (result is not none) == @is_wrapped()
-
-  @orientation.wrap_to_map(try @seams.wrap())
-}
-
-// Returns this shape with the same edges joined as the other has, unless it has joins of its own.
-internal fn Shape.wrapped_like(take self, other: Shape) -> Shape fails WrapError {
-  if not @is_wrapped() and other.joined_edges() is some(wrap) { @wrapped(wrap) } else { self }
-}
-
-pub fn Shape.is_wrapped(self) -> Bool { @seams is not :open }
-
 // Returns the number of cells, which is also the number of slots.
 pub fn Shape.size(self) -> Size { @rows.size }
 
@@ -282,10 +237,6 @@ pub fn Shape.neighbors(self, cell: Hex) -> List<Hex> {
 
 // Says how the map repeats, in row coordinates.
 internal fn Shape.tiling(self) -> Tiling { @seams.tiling(@rows) }
-
-pub spec fn Shape.can_wrap(self, wrap: Wrap) -> Bool {
-  can_join(@rows, @orientation.wrap_to_rows(wrap))
-}
 
 // Whether a cell is inside the outline itself, and not beyond a joined edge.
 pub spec fn Shape.owns(self, cell: Hex) -> Bool { @rows.holds(@orientation.to_rows(cell)) }

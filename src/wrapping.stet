@@ -1,7 +1,59 @@
-// What wraparound does to each kind of shape, in the terms that the shape was asked for in. These
-// don't restate how edges are joined, so they would catch a mistake in that rule itself.
+// Joins a shape's edges, and undoes them.
 
 part of shape
+
+// Returns this shape with the given edges joined, in place of any that were. Every lookup in it
+// then accepts a cell beyond those edges, as another name for the cell that it wraps to.
+pub fn Shape.wrapped(self, wrap: Wrap) -> Shape fails WrapError {
+  claim never panics
+  claim succeeds == @can_wrap(wrap)
+  claim if succeeds { result.rows == @rows and result.joined_edges() == wrap }
+  claim if succeeds {
+    result.orientation == @orientation
+      and joins_as_asked(result.seams, @rows, @orientation.wrap_to_rows(wrap))
+  }
+
+  claim if succeeds and wrap is :all_edges {
+    every cell: Hex { result.locate(cell) is not none }
+  }
+
+  Shape { ..self, seams: choose_seams(@rows, @orientation.wrap_to_rows(wrap), @orientation) }
+}
+
+// Returns this shape with no edges joined, and the same cells in the same slots.
+pub fn Shape.unwrapped(self) -> Shape {
+  claim never panics
+  claim result.joined_edges() is none and result.size() == @size()
+  claim every cell: Hex {
+    result.slot_of(cell) == if @owns(cell) { @slot_of(cell) } else { none }
+  }
+
+  claim @is_wrapped() or result == self
+
+  Shape { ..self, seams: :open }
+}
+
+// Says which edges are joined, as they were given to `wrapped`, or returns none if none are.
+pub fn Shape.joined_edges(self) -> Wrap? {
+  claim (result is not none) == @is_wrapped()
+
+  @orientation.wrap_to_map(try @seams.wrap())
+}
+
+// Returns this shape with the same edges joined as the other has, unless it has joins of its own.
+internal fn Shape.wrapped_like(take self, other: Shape) -> Shape fails WrapError {
+  if not @is_wrapped() and other.joined_edges() is some(wrap) { @wrapped(wrap) } else { self }
+}
+
+pub fn Shape.is_wrapped(self) -> Bool { @seams is not :open }
+
+pub spec fn Shape.can_wrap(self, wrap: Wrap) -> Bool {
+  can_join(@rows, @orientation.wrap_to_rows(wrap))
+}
+
+// The proofs from here on say what wraparound does to each kind of shape, in the terms that the
+// shape was asked for in. They don't restate how edges are joined, so they would catch a mistake in
+// that rule itself.
 
 pub proof fn a_rectangle_wraps_unless_its_stagger_is_odd(
   width: Int,

@@ -2,8 +2,6 @@
 
 pub module
 
-import ./src/circle
-import ./src/cover
 import ./src/edges
 import ./src/grid
 import ./src/hex
@@ -41,5 +39,5 @@ pub type Layout = layout.Layout
 pub type Tops = mesh.Tops
 pub type LayoutError = ruler.LayoutError
 pub type Unbinned = grid.Unbinned
-pub type BoxError = cover.BoxError
-pub type CircleError = circle.CircleError
+pub type BoxError = shape.BoxError
+pub type CircleError = shape.CircleError

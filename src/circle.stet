@@ -1,11 +1,7 @@
-// Finds the cells of the plane that are in a circle, as a run for each row. On a wrapped map a cell
-// has many copies, and it's enough to look where the nearest ones can be.
+// The cells of a map that are in a circle. They're found on the plane, as a run for each row. On a
+// wrapped map a cell has many copies, and it's enough to look where the nearest ones can be.
 
-import ./hex { Hex }
-import ./layout { Layout, Point }
-import ./orientation { Orientation }
-import ./rows { Rows }
-import ./tiling { Run, Tiling }
+part of shape
 
 pub type CircleError = unusable_point | nan_distance
 
@@ -16,6 +12,44 @@ CircleError is Shown {
       :nan_distance => "a circle's distance is NaN"
     }
   }
+}
+
+// Returns the map's cells whose centers are within `distance` of a point, plus a billionth of that
+// distance to allow for rounding. It goes by the shortest way around if the map wraps. The cells
+// are in the order of their slots. The point may be off the map.
+pub fn Shape.circle(self, layout: Layout, center: Point, distance: F64) -> List<Hex>
+    fails CircleError {
+  claim succeeds == (layout.cell_under(center) is not none and not distance.is_nan())
+  claim if succeeds {
+    @is_in_slot_order(result) and (distance >= 0.0 or result.is_empty())
+  }
+
+  under_center = layout.cell_under(center) else fail :unusable_point
+  if distance.is_nan() { fail :nan_distance }
+  if distance < 0.0 { return [] }
+
+  circle = Circle(layout, center, distance, @orientation, under_center)
+  tiling = @tiling()
+  if circle.is_everywhere(tiling) { return @cells() }
+  @cells_in(tiling.merge(circle.runs(@rows, tiling)))
+}
+
+// Returns the map's own name for each cell of the runs, once and in the order of the slots.
+fn Shape.cells_in(self, runs: [Run]) -> List<Hex> {
+  claim @is_in_slot_order(result)
+
+  var slots = List<Size>()
+  for Run { r, start, end } in runs {
+    for q in start..end {
+      slots.push(
+        @slot_of(@orientation.to_map(Hex(q, r))) else panic("a run only has cells of the map")
+      )
+    }
+  }
+
+  slots.sort()
+  slots.dedup()
+  slots.map(slot => @cell_at(slot) else panic("each slot has a cell"))
 }
 
 // The nearest copy of a cell is less than this many rows from any usable point, and as few cells
@@ -29,15 +63,9 @@ const rim_allowance = 1e-9
 // A circle is drawn on the map, but it's searched along the shape's rows. So `layout` and `center`
 // are the caller's, and `middle`, which is the cell under the center, is in row coordinates. So are
 // the cells and runs that its methods take and give. `radius` includes the allowance.
-internal type Circle {
-  layout: Layout,
-  center: Point,
-  radius: F64,
-  orientation: Orientation,
-  middle: Hex,
-}
+type Circle { layout: Layout, center: Point, radius: F64, orientation: Orientation, middle: Hex }
 
-internal fn Circle.new(
+fn Circle.new(
   layout: Layout,
   center: Point,
   distance: F64,
@@ -50,7 +78,7 @@ internal fn Circle.new(
 
 // Whether it's plain that the circle has a copy of every cell. No step is longer than a cell's
 // width or height, and nor is the way from the center to the middle of its cell.
-internal fn Circle.is_everywhere(self, tiling: Tiling) -> Bool {
+fn Circle.is_everywhere(self, tiling: Tiling) -> Bool {
   tiling.farthest is some(steps)
     and @radius >= F64(steps + 1) * max(@layout.width(), @layout.height())
 }
@@ -63,7 +91,7 @@ fn Circle.is_in_a_gap(self) -> Bool {
 }
 
 // Returns runs of the circle's cells, which have a copy of each cell of the map that's in it.
-internal fn Circle.runs(self, rows: Rows, tiling: Tiling) -> List<Run> {
+fn Circle.runs(self, rows: Rows, tiling: Tiling) -> List<Run> {
   if @is_in_a_gap() { return [] }
 
   extent = @search_extent(tiling)

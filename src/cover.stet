@@ -1,8 +1,7 @@
-// Finds the cells that touch a box, a row at a time. With flat tops, those rows are the columns.
+// The map that covers a box. Its cells are found a row at a time, and with flat tops, those rows
+// are the columns.
 
-import ./hex { Hex }
-import ./mesh { Spot, Tops, grains }
-import ./rows { Row, Rows, ShapeError, check_size }
+part of shape
 
 pub type BoxError = reversed | unusable_corner
 
@@ -15,10 +14,43 @@ BoxError is Shown {
   }
 }
 
+// Has the cells that touch a box, so every point of the box is on the map.
+pub fn Shape.covering(layout: Layout, box: Bounds) -> Shape fails BoxError | ShapeError {
+  claim (fails BoxError)
+    == not (layout.cell_under(box.least) is not none
+      and layout.cell_under(box.greatest) is not none
+      and box.has(box.least))
+  claim if succeeds { not result.is_wrapped() }
+  claim if succeeds {
+    every point: Point {
+      if box.has(point) { result.cell_under(layout, point) is not none }
+    }
+  } by {
+    layout.keeps_in_box(box, point)
+  }
+
+  claim if succeeds {
+    layout.spot_at(box.least) is some(least)
+      and layout.spot_at(box.greatest) is some(greatest)
+      and every cell: Hex {
+        result.owns(cell) == touches(layout.tops, cell, least, greatest)
+      }
+  }
+
+  least = layout.spot_at(box.least) else fail BoxError.unusable_corner
+  greatest = layout.spot_at(box.greatest) else fail BoxError.unusable_corner
+  if box.least.x > box.greatest.x or box.least.y > box.greatest.y { fail BoxError.reversed }
+  proof layout.keeps_in_box(box, box.least)
+  Shape {
+    rows: rows_touching(layout.tops, least, greatest),
+    orientation: layout.tops.orientation(),
+  }
+}
+
 // A box in row coordinates, where the tops are pointed.
 data Frame { least: Spot, greatest: Spot } where least.x <= greatest.x and least.y <= greatest.y
 
-internal fn rows_touching(tops: Tops, least: Spot, greatest: Spot) -> Rows fails ShapeError {
+fn rows_touching(tops: Tops, least: Spot, greatest: Spot) -> Rows fails ShapeError {
   proved require least.x <= greatest.x, least.y <= greatest.y
 
   claim if succeeds {
@@ -75,7 +107,7 @@ fn Frame.count_cells(self, top: Int, bottom: Int) -> i128 {
 }
 
 // Whether a cell contains the spot of a box that's nearest to its center.
-internal spec fn touches(tops: Tops, cell: Hex, least: Spot, greatest: Spot) -> Bool {
+spec fn touches(tops: Tops, cell: Hex, least: Spot, greatest: Spot) -> Bool {
   center = tops.center(cell)
   tops.contains(cell, Spot {
     x: max(least.x, min(center.x * grains, greatest.x)),

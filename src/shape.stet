@@ -1,9 +1,7 @@
 // The outline of a map: which cells it has, and which slot each of them is stored in.
 
-part line_lemmas, nearby, placing, wrapping
+part circle, counting, cover, line_lemmas, nearby, placing, wrapping
 
-import ./circle { Circle, CircleError }
-import ./cover { BoxError, rows_touching, touches }
 import ./edges { Wrap, WrapError }
 import ./grid { Grid, Unbinned }
 import ./hex {
@@ -12,6 +10,7 @@ import ./hex {
 }
 import ./honeycomb { Honeycomb, a_hexagon_settles_its_rows, is_hexagon }
 import ./layout { Bounds, Layout, Point }
+import ./mesh { Spot, Tops, grains }
 import ./orientation { Orientation }
 import ./periods { Periods }
 import ./rows { Count, Row, Rows, ShapeError, check_size, checked_count, is_in_range }
@@ -240,6 +239,13 @@ internal fn Shape.tiling(self) -> Tiling { @seams.tiling(@rows) }
 
 // Whether a cell is inside the outline itself, and not beyond a joined edge.
 pub spec fn Shape.owns(self, cell: Hex) -> Bool { @rows.holds(@orientation.to_rows(cell)) }
+
+// Whether the cells are the map's own, each with a later slot than those before it.
+pub spec fn Shape.is_in_slot_order(self, cells: [Hex]) -> Bool {
+  every i, cell in cells {
+    @owns(cell) and every j in 0..i { (@slot_of(cells[j]) else 0) < (@slot_of(cell) else 0) }
+  }
+}
 
 // Whether two cells are equal, or are a whole number of laps apart across the joined edges.
 pub spec fn Shape.is_same_place(self, a: Hex, b: Hex) -> Bool {

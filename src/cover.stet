@@ -33,7 +33,7 @@ pub fn Shape.covering(layout: Layout, box: Bounds) -> Shape fails BoxError | Sha
     layout.spot_at(box.least) is some(least)
       and layout.spot_at(box.greatest) is some(greatest)
       and every cell: Hex {
-        result.owns(cell) == touches(layout.tops, cell, least, greatest)
+        result.owns(cell) == meets_box(layout.tops, cell, least, greatest)
       }
   }
 
@@ -42,7 +42,7 @@ pub fn Shape.covering(layout: Layout, box: Bounds) -> Shape fails BoxError | Sha
   if box.least.x > box.greatest.x or box.least.y > box.greatest.y { fail BoxError.reversed }
   proof layout.keeps_in_box(box, box.least)
   Shape {
-    rows: rows_touching(layout.tops, least, greatest),
+    rows: rows_meeting_box(layout.tops, least, greatest),
     orientation: layout.tops.orientation(),
   }
 }
@@ -50,12 +50,12 @@ pub fn Shape.covering(layout: Layout, box: Bounds) -> Shape fails BoxError | Sha
 // A box in row coordinates, where the tops are pointed.
 data Frame { least: Spot, greatest: Spot } where least.x <= greatest.x and least.y <= greatest.y
 
-fn rows_touching(tops: Tops, least: Spot, greatest: Spot) -> Rows fails ShapeError {
+fn rows_meeting_box(tops: Tops, least: Spot, greatest: Spot) -> Rows fails ShapeError {
   proved require least.x <= greatest.x, least.y <= greatest.y
 
   claim if succeeds {
     every cell: Hex {
-      result.holds(tops.orientation().to_rows(cell)) == touches(tops, cell, least, greatest)
+      result.holds(tops.orientation().to_rows(cell)) == meets_box(tops, cell, least, greatest)
     }
   }
 
@@ -81,7 +81,7 @@ fn Frame.row(self, r: Int) -> Row {
   claim if @least.y - 2 * grains <= 3 * r * grains <= @greatest.y + 2 * grains {
     every cell: Hex {
       if cell.r == r {
-        (0 <= cell.q - result.start < result.length) == touches(:pointed, cell, @least, @greatest)
+        (0 <= cell.q - result.start < result.length) == meets_box(:pointed, cell, @least, @greatest)
       }
     }
   }
@@ -107,7 +107,7 @@ fn Frame.count_cells(self, top: Int, bottom: Int) -> i128 {
 }
 
 // Whether a cell contains the spot of a box that's nearest to its center.
-spec fn touches(tops: Tops, cell: Hex, least: Spot, greatest: Spot) -> Bool {
+spec fn meets_box(tops: Tops, cell: Hex, least: Spot, greatest: Spot) -> Bool {
   center = tops.center(cell)
   tops.contains(cell, Spot {
     x: max(least.x, min(center.x * grains, greatest.x)),

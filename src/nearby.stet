@@ -34,7 +34,11 @@ pub fn Shape.ring(self, center: Hex, radius: Int) -> List<Hex> fails OffMap {
 
   home = @home_of(center)
   if radius < 0 { return [] }
-  if radius <= @size() { @walk(home, radius, radius) } else { @scan(home, radius, radius) }
+  if radius <= @size() {
+    @walk_rings(home, radius, radius)
+  } else {
+    @scan_rings(home, radius, radius)
+  }
 }
 
 // Returns the map's cells whose distance is at most `radius`: the center, and then each ring.
@@ -47,7 +51,67 @@ pub fn Shape.spiral(self, center: Hex, radius: Int) -> List<Hex> fails OffMap {
   }
 
   home = @home_of(center)
-  if radius <= (2 * @size()).isqrt() { @walk(home, 0, radius) } else { @scan(home, 0, radius) }
+  if radius <= (2 * @size()).isqrt() {
+    @walk_rings(home, 0, radius)
+  } else {
+    @scan_rings(home, 0, radius)
+  }
+}
+
+// Lists some rings by walking around each of them. Its time depends on the radius alone.
+fn Shape.walk_rings(self, center: Hex, nearest: Int, farthest: Int) -> List<Hex> {
+  proved require @owns(center), nearest >= 0
+
+  claim every cell: Hex {
+    lists_once_if(result, cell, @is_in_rings(center, cell, nearest, farthest))
+  }
+
+  var cells = List<Hex>()
+  for radius in nearest..=farthest {
+    center.walk_ring(radius, (cell, place) => {
+      invariant every other: Hex {
+        lists_once_if(
+          cells,
+          other,
+          @owns(other)
+            and center.is_walked(center.plus(@shortest(center, other)), nearest, radius, place),
+        )
+      }
+
+      // A walk on a wrapped map can reach a cell in several ways, and only one of them counts.
+      if @locate(cell) is some(home) and @shortest(center, home) == cell.minus(center) {
+        cells.push(home)
+      }
+    })
+  }
+
+  cells
+}
+
+// Gives the same list as `walk_rings`, by measuring every cell. Its time depends on the map alone,
+// so it's used when the rings are mostly off the map.
+fn Shape.scan_rings(self, center: Hex, nearest: Int, farthest: Int) -> List<Hex> {
+  proved require @owns(center)
+
+  claim every cell: Hex {
+    lists_once_if(result, cell, @is_in_rings(center, cell, nearest, farthest))
+  }
+
+  var found = List<(Bearing, Hex)>()
+  for index, span in @rows.spans {
+    invariant @has_scanned(found, center, nearest, farthest, @rows.top + index, Int.min_value())
+
+    for q in span.start..span.start + span.length {
+      invariant @has_scanned(found, center, nearest, farthest, @rows.top + index, q)
+
+      cell = @orientation.to_map(Hex(q, @rows.top + index))
+      offset = @shortest(center, cell)
+      if nearest <= offset.length() <= farthest { found.push((offset.bearing(), cell)) }
+    }
+  }
+
+  found.sort_by(((bearing, _)) => (bearing.length, Int(bearing.corner), bearing.past_corner))
+  found.map(((_, cell)) => cell)
 }
 
 // Returns the map's cells on the straight line between two of them, including both. Where the line
@@ -119,62 +183,6 @@ fn Shape.distances_from(self, center: Hex, farthest: Int) -> List<Int> {
   prove every distance in distances { 0 <= distance <= farthest }
   distances.dedup()
   distances
-}
-
-// Lists some rings by walking around each of them. Its time depends on the radius alone.
-fn Shape.walk(self, center: Hex, nearest: Int, farthest: Int) -> List<Hex> {
-  proved require @owns(center), nearest >= 0
-
-  claim every cell: Hex {
-    lists_once_if(result, cell, @is_in_rings(center, cell, nearest, farthest))
-  }
-
-  var cells = List<Hex>()
-  for radius in nearest..=farthest {
-    center.walk_ring(radius, (cell, place) => {
-      invariant every other: Hex {
-        lists_once_if(
-          cells,
-          other,
-          @owns(other)
-            and center.is_walked(center.plus(@shortest(center, other)), nearest, radius, place),
-        )
-      }
-
-      // A walk on a wrapped map can reach a cell in several ways, and only one of them counts.
-      if @locate(cell) is some(home) and @shortest(center, home) == cell.minus(center) {
-        cells.push(home)
-      }
-    })
-  }
-
-  cells
-}
-
-// Gives the same list as `walk`, by measuring every cell. Its time depends on the map alone, so
-// it's used when the rings are mostly off the map.
-fn Shape.scan(self, center: Hex, nearest: Int, farthest: Int) -> List<Hex> {
-  proved require @owns(center)
-
-  claim every cell: Hex {
-    lists_once_if(result, cell, @is_in_rings(center, cell, nearest, farthest))
-  }
-
-  var found = List<(Bearing, Hex)>()
-  for index, span in @rows.spans {
-    invariant @has_scanned(found, center, nearest, farthest, @rows.top + index, Int.min_value())
-
-    for q in span.start..span.start + span.length {
-      invariant @has_scanned(found, center, nearest, farthest, @rows.top + index, q)
-
-      cell = @orientation.to_map(Hex(q, @rows.top + index))
-      offset = @shortest(center, cell)
-      if nearest <= offset.length() <= farthest { found.push((offset.bearing(), cell)) }
-    }
-  }
-
-  found.sort_by(((bearing, _)) => (bearing.length, Int(bearing.corner), bearing.past_corner))
-  found.map(((_, cell)) => cell)
 }
 
 internal fn Shape.home_of(self, cell: Hex) -> Hex fails OffMap {

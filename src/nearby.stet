@@ -98,17 +98,15 @@ fn Shape.scan_rings(self, center: Hex, nearest: Int, farthest: Int) -> List<Hex>
   }
 
   var found = List<(Bearing, Hex)>()
-  for index, span in @rows.spans {
-    invariant @has_scanned(found, center, nearest, farthest, @rows.top + index, Int.min_value())
-
-    for q in span.start..span.start + span.length {
-      invariant @has_scanned(found, center, nearest, farthest, @rows.top + index, q)
-
-      cell = @orientation.to_map(Hex(q, @rows.top + index))
-      offset = @shortest(center, cell)
-      if nearest <= offset.length() <= farthest { found.push((offset.bearing(), cell)) }
+  @walk_slots((cell, slot) => {
+    invariant every other: Hex {
+      belongs = @is_stored_before(other, slot) and @is_in_rings(center, other, nearest, farthest)
+      lists_once_if(found.map(((_, listed)) => listed), other, belongs)
     }
-  }
+
+    offset = @shortest(center, cell)
+    if nearest <= offset.length() <= farthest { found.push((offset.bearing(), cell)) }
+  })
 
   found.sort_by(((bearing, _)) => (bearing.length, Int(bearing.corner), bearing.past_corner))
   found.map(((_, cell)) => cell)
@@ -217,23 +215,6 @@ fn Shape.shortest(self, from: Hex, to: Hex) -> Hex {
 
 spec fn Shape.is_in_rings(self, center: Hex, cell: Hex, nearest: Int, farthest: Int) -> Bool {
   @owns(center) and @owns(cell) and nearest <= @shortest(center, cell).length() <= farthest
-}
-
-// Whether a scan has found the rings' cells that are stored before the one at this r and q.
-spec fn Shape.has_scanned(
-  self,
-  found: [(Bearing, Hex)],
-  center: Hex,
-  nearest: Int,
-  farthest: Int,
-  r: Int,
-  q: Int,
-) -> Bool {
-  every cell: Hex {
-    is_passed = (@orientation.to_rows(cell).r, @orientation.to_rows(cell).q) < (r, q)
-    belongs = is_passed and @is_in_rings(center, cell, nearest, farthest)
-    lists_once_if(found.map(((_, listed)) => listed), cell, belongs)
-  }
 }
 
 // Whether the distances rise, and include that of each cell that's within `farthest` of the center.

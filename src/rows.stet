@@ -108,10 +108,16 @@ internal fn Rows.cell_at(self, slot: Int) -> Hex? {
 }
 
 // Visits each cell with its slot, in the order of the slots.
-internal fn Rows.each<E>(self, visit: fn(Hex, Size) fails E) fails E {
+internal fn Rows.each<E>(self, visit: fn(Hex, Int) fails E) fails E {
+  var slot = 0
   for index, span in @spans {
+    invariant slot == if index < @spans.size { @spans[index].first_slot } else { @size }
+
     for along in 0..span.length {
-      visit(Hex(span.start + along, @top + index), span.first_slot + along)
+      invariant slot == span.first_slot + along
+
+      visit(Hex(span.start + along, @top + index), slot)
+      slot += 1
     }
   }
 }

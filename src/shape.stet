@@ -171,19 +171,14 @@ internal fn Shape.cells_outside(self, other: Shape) -> List<Hex> {
   claim every cell: Hex { result.has(cell) == (@owns(cell) and not other.owns(cell)) }
 
   var outside = List<Hex>()
-  for index, span in @rows.spans {
-    for q in span.start..span.start + span.length {
-      invariant @is_in_slot_order(outside)
-      invariant every cell: Hex {
-        is_done =
-          (@orientation.to_rows(cell).r, @orientation.to_rows(cell).q) < (@rows.top + index, q)
-        outside.has(cell) == (@owns(cell) and not other.owns(cell) and is_done)
-      }
-
-      cell = @orientation.to_map(Hex(q, @rows.top + index))
-      if other.own_slot_of(cell) is none { outside.push(cell) }
+  @walk_slots((cell, slot) => {
+    invariant @is_in_slot_order(outside)
+    invariant every listed: Hex {
+      outside.has(listed) == (@is_stored_before(listed, slot) and not other.owns(listed))
     }
-  }
+
+    if other.own_slot_of(cell) is none { outside.push(cell) }
+  })
 
   outside
 }
@@ -195,6 +190,11 @@ internal fn Shape.map<T: Owned, E>(self, convert: fn(Hex, Size) -> T fails E) ->
 
 // Visits each cell with its slot, in the order of the slots. It stops if `visit` fails.
 pub fn Shape.each<E>(self, visit: fn(Hex, Size) fails E) fails E {
+  @walk_slots((cell, slot) => visit(cell, slot))
+}
+
+// This is `each`, with the slot as a plain Int, since an invariant in a closure can't name a Size.
+fn Shape.walk_slots<E>(self, visit: fn(Hex, Int) fails E) fails E {
   @rows.each((cell, slot) => visit(@orientation.to_map(cell), slot))
 }
 
@@ -239,6 +239,11 @@ internal fn Shape.tiling(self) -> Tiling { @seams.tiling(@rows) }
 
 // Whether a cell is inside the outline itself, and not beyond a joined edge.
 pub spec fn Shape.owns(self, cell: Hex) -> Bool { @rows.holds(@orientation.to_rows(cell)) }
+
+// Whether a cell is the map's own, and has an earlier slot than this one.
+spec fn Shape.is_stored_before(self, cell: Hex, slot: Int) -> Bool {
+  @own_slot_of(cell) is some(own) and own < slot
+}
 
 // Whether the cells are the map's own, each with a later slot than those before it.
 pub spec fn Shape.is_in_slot_order(self, cells: [Hex]) -> Bool {

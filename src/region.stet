@@ -59,21 +59,7 @@ pub fn Region.rotated<T: Owned + Copy>(self, turns: Int = 1) -> Region<T> {
   claim every offset: Offset { identical(result.get(offset.rotated(turns)), @get(offset)) }
   claim result.size() == @size()
 
-  var cells = Map<Offset, T>()
-  cells.reserve(@cells.size)
-  for offset, value in @cells {
-    invariant every from: Offset {
-      if _rest.has(from) {
-        not cells.has(from.rotated(turns))
-      } else {
-        identical(cells.get(from.rotated(turns)), @cells.get(from))
-      }
-    }
-
-    cells[offset.rotated(turns)] = value
-  }
-
-  Region { cells }
+  @moved(offset => offset.rotated(turns))
 }
 
 // Mirrors every offset, as `Hex.mirrored` does. Turning the result gives the other mirror images.
@@ -81,18 +67,23 @@ pub fn Region.mirrored<T: Owned + Copy>(self, kept: Axis) -> Region<T> {
   claim every offset: Offset { identical(result.get(offset.mirrored(kept)), @get(offset)) }
   claim result.size() == @size()
 
+  @moved(offset => offset.mirrored(kept))
+}
+
+// Puts each value at a new offset, in the same order. `move` mustn't take two offsets to one.
+fn Region.moved<T: Owned + Copy>(self, move: fn(Offset) -> Offset) -> Region<T> {
   var cells = Map<Offset, T>()
   cells.reserve(@cells.size)
   for offset, value in @cells {
     invariant every from: Offset {
       if _rest.has(from) {
-        not cells.has(from.mirrored(kept))
+        not cells.has(move(from))
       } else {
-        identical(cells.get(from.mirrored(kept)), @cells.get(from))
+        identical(cells.get(move(from)), @cells.get(from))
       }
     }
 
-    cells[offset.mirrored(kept)] = value
+    cells[move(offset)] = value
   }
 
   Region { cells }

@@ -104,14 +104,17 @@ fn Honeycomb.rise(self) -> Int {
 }
 
 // A row of the plane passes every cell of a hexagon before it repeats, so the hexagon is a tiling
-// of one row.
+// of one row. Any cell could be its center, so no two are more than `radius` steps apart.
 internal fn Honeycomb.tiling(self, rows: Rows) -> Tiling {
   Tiling { width: rows.size, down: @one_row_down(), farthest: @radius }
 }
 
 // Returns the offset to a copy that's one row lower.
 fn Honeycomb.one_row_down(self) -> Hex {
-  Hex(if @orientation is :by_columns { -3 * @radius - 2 } else { 3 * @radius + 1 }, 1)
+  // One period goes up by `radius` rows and the next one clockwise goes down by `radius + 1`, so
+  // together they go one row down. The mirror way, they go one row up, and have to be reversed.
+  both = @period().plus(@period().rotated())
+  if both.r > 0 { both } else { both.rotated(3) }
 }
 
 internal spec fn Honeycomb.periods(self) -> Periods {

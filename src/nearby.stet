@@ -34,6 +34,9 @@ pub fn Shape.ring(self, center: Hex, radius: Int) -> List<Hex> fails OffMap {
 
   home = @home_of(center)
   if radius < 0 { return [] }
+
+  // A walk visits `6 * radius` places, on the map or off it. Once that's more than six for each
+  // cell of the map, a scan takes over, so that the time is limited by the map whatever the radius.
   if radius <= @size() {
     @walk_rings(home, radius, radius)
   } else {
@@ -51,6 +54,9 @@ pub fn Shape.spiral(self, center: Hex, radius: Int) -> List<Hex> fails OffMap {
   }
 
   home = @home_of(center)
+
+  // A walk visits about `3 * radius * radius` places, so this is the same limit as in `ring`, of
+  // six for each cell of the map.
   if radius <= (2 * @size()).isqrt() {
     @walk_rings(home, 0, radius)
   } else {

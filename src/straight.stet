@@ -87,6 +87,9 @@ fn Straight.most_upright(self, offset: Hex) -> Hex {
 }
 
 internal fn Straight.tiling(self, rows: Rows) -> Tiling {
+  // With all the edges joined, whole laps can bring an offset's r under the height, and then its q
+  // under the width. It takes at most a step for each of those, which gives `farthest`. That
+  // needn't be tight, as it only lets a huge circle skip its search.
   Tiling {
     width: @width.map(cells => Int(cells)),
     down: @shift.map(q => Hex(q, rows.spans.size)),

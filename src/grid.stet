@@ -2,7 +2,7 @@
 
 part binning
 
-import ./edges { Wrap, WrapError }
+import ./edges { WrapError }
 import ./hex { Hex }
 import ./layout { Layout, Point }
 import ./region { Offset, Region }
@@ -101,12 +101,8 @@ pub fn Grid.resized<T: Owned + Copy>(self, take shape: Shape, fill: T) -> (Grid<
   claim if shape.is_wrapped() or not @shape.is_wrapped() { succeeds and result.0.shape == shape }
 
   // Whichever joins the old map was given, the new one gets just what `wrapped` would give it.
-  claim every original: Shape {
-    every wrap: Wrap {
-      if original.wrapped(wrap) returns joined and joined == @shape and not shape.is_wrapped() {
-        succeeds == shape.can_wrap(wrap) and if succeeds { result.0.shape == shape.wrapped(wrap) }
-      }
-    }
+  claim if not shape.is_wrapped() and @shape.joined_edges() is some(wrap) {
+    succeeds == shape.can_wrap(wrap) and if succeeds { result.0.shape == shape.wrapped(wrap) }
   }
 
   claim if succeeds {

@@ -190,12 +190,12 @@ internal fn Shape.map<T: Owned, E>(self, convert: fn(Hex, Size) -> T fails E) ->
 
 // Visits each cell with its slot, in the order of the slots. It stops if `visit` fails.
 pub fn Shape.each<E>(self, visit: fn(Hex, Size) fails E) fails E {
-  @walk_slots((cell, slot) => visit(cell, slot))
+  @rows.each((cell, slot) => visit(@orientation.to_map(cell), slot))
 }
 
 // This is `each`, with the slot as a plain Int, since an invariant in a closure can't name a Size.
 fn Shape.walk_slots<E>(self, visit: fn(Hex, Int) fails E) fails E {
-  @rows.each((cell, slot) => visit(@orientation.to_map(cell), slot))
+  @each((cell, slot) => visit(cell, slot))
 }
 
 // Returns the cell that's one step away, or none if either cell is off the map.

@@ -86,7 +86,7 @@ fn Circle.is_everywhere(self, tiling: Tiling) -> Bool {
 // Whether the circle fits between two columns of centers, or two rows. If the cells are very thin,
 // it may still span too many rows to visit.
 fn Circle.is_in_a_gap(self) -> Bool {
-  offsets = @middle.spiral(1).map(cell => @offset_to(cell))
+  offsets = @orientation.to_map(@middle).spiral(1).map(cell => @offset_to(cell))
   offsets.all(((x, _)) => x.abs() > @radius) or offsets.all(((_, y)) => y.abs() > @radius)
 }
 
@@ -187,20 +187,24 @@ fn Circle.add_part(self, edit runs: List<Run>, run: Run) {
 
 // Returns how many steps a walk takes to draw level with the center or pass it, up to `most`.
 fn Circle.steps_to_pass(self, from: Hex, step: Hex, most: Int) -> Int {
-  heading = @layout.heading(@orientation.to_map(step))
+  from_on_map = @orientation.to_map(from)
+  step_on_map = @orientation.to_map(step)
+  heading = @layout.heading(step_on_map)
   most.partition_point(count => {
-    (x, y) = @offset_to(Hex(from.q + count * step.q, from.r + count * step.r))
+    (x, y) = @offset_to(from_on_map.plus(Hex(count * step_on_map.q, count * step_on_map.r)))
     x * heading.x + y * heading.y < 0.0
   })
 }
 
 fn Circle.has(self, cell: Hex) -> Bool {
-  (x, y) = @offset_to(cell)
-  x.hypot(y) <= @radius
+  (x, y) = @offset_to(@orientation.to_map(cell))
+
+  // Most cells that a search tries are far off, and the first two tests are cheaper.
+  x.abs() <= @radius and y.abs() <= @radius and x.hypot(y) <= @radius
 }
 
 // This goes by the center that a caller would get, so a circle of no size there has its cell.
-fn Circle.offset_to(self, cell: Hex) -> (F64, F64) {
-  Point { x, y } = @layout.center(@orientation.to_map(cell))
+fn Circle.offset_to(self, cell_on_map: Hex) -> (F64, F64) {
+  Point { x, y } = @layout.center(cell_on_map)
   (x - @center.x, y - @center.y)
 }

@@ -62,7 +62,8 @@ const rim_allowance = 1e-9
 
 // A circle is drawn on the map, but it's searched along the shape's rows. So `layout` and `center`
 // are the caller's, and `middle`, which is the cell under the center, is in row coordinates. So are
-// the cells and runs that its methods take and give. `radius` includes the allowance.
+// the cells and runs that its methods take and give, unless a name ends in `on_map`. `radius`
+// includes the allowance.
 type Circle { layout: Layout, center: Point, radius: F64, orientation: Orientation, middle: Hex }
 
 fn Circle.new(
@@ -143,7 +144,7 @@ fn Circle.search_extent(self, tiling: Tiling) -> Hex {
 
 // With all its edges joined, a map repeats due east and due south, however it slants, and the
 // nearest copy of a cell is within half of each of those laps. This returns how many of a step make
-// a lap. The step is in map coordinates.
+// a lap.
 fn Circle.lap(self, tiling: Tiling, step_on_map: Hex) -> Int? {
   tiling.repeats_after(@orientation.to_rows(step_on_map))
 }

@@ -109,18 +109,9 @@ internal fn Rows.cell_at(self, slot: Int) -> Hex? {
 
 // Visits each cell with its slot, in the order of the slots.
 internal fn Rows.each<E>(self, visit: fn(Hex, Size) fails E) fails E {
-  // This is a variable so that a closure's invariant can also name it between two rows.
-  var slot: Size = 0
   for index, span in @spans {
-    invariant slot == if index < @spans.size { @spans[index].first_slot } else { @size }
-
-    for q in span.start..span.start + span.length {
-      invariant slot == span.first_slot + (q - span.start)
-
-      // Working it out afresh lets the optimizer treat it as a plain index, which is faster.
-      slot = span.first_slot + (q - span.start)
-      visit(Hex(q, @top + index), slot)
-      slot += 1
+    for along in 0..span.length {
+      visit(Hex(span.start + along, @top + index), span.first_slot + along)
     }
   }
 }

@@ -193,9 +193,20 @@ pub fn Shape.each<E>(self, visit: fn(Hex, Size) fails E) fails E {
   @rows.each((cell, slot) => visit(@orientation.to_map(cell), slot))
 }
 
-// This is `each`, with the slot as a plain Int, since an invariant in a closure can't name a Size.
-fn Shape.walk_slots<E>(self, visit: fn(Hex, Int) fails E) fails E {
-  @each((cell, slot) => visit(cell, slot))
+// This is `each`, for a closure whose invariant names the slot. That takes a plain Int, which also
+// has a value between two rows. `each` is faster without one, if its closure indexes by the slot.
+fn Shape.walk_slots(self, visit: fn(Hex, Int)) {
+  var slot = 0
+  for index, span in @rows.spans {
+    invariant slot == if index < @rows.spans.size { @rows.spans[index].first_slot } else { @size() }
+
+    for q in span.start..span.start + span.length {
+      invariant slot == span.first_slot + (q - span.start)
+
+      visit(@orientation.to_map(Hex(q, @rows.top + index)), slot)
+      slot = span.first_slot + (q - span.start) + 1
+    }
+  }
 }
 
 // Returns the cell that's one step away, or none if either cell is off the map.

@@ -168,7 +168,7 @@ internal proof fn Honeycomb.folds_home(self, rows: Rows, cell: Hex, home: Hex) {
   folded = @fold(cell)
   @periods().subtract(cell.q - home.q, cell.r - home.r, cell.q - folded.q, cell.r - folded.r)
   @copies_are_apart(folded.q - home.q, folded.r - home.r)
-  @copies_are_apart(cell.q - home.q, cell.r - home.r)
+  @copies_are_apart(cell.q - home.q, cell.r - home.r)  // So a cell that's inside is its own home.
 }
 
 proof fn Honeycomb.nearest_copies_repeat(self, q: Int, r: Int) {

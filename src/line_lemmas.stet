@@ -39,8 +39,6 @@ proof fn Shape.every_cell_is_listed(self, cell: Hex) {
   require @owns(cell)
 
   claim @cells().has(cell)
-
-  if @slot_of(cell) is some(slot) { no_two_cells_share_a_slot(self, cell, @cells()[slot]) }
 }
 
 proof fn Shape.the_other_steps_are_off_the_map(
@@ -85,9 +83,6 @@ proof fn Shape.a_cell_is_passed_at_its_distance(self, start: Hex, end: Hex, step
 
   a_line_never_detours(start, end, step, cell)
   if @locate(cell) is some(home) and @locate(end) is some(last) {
-    prove reach(start.q, start.r) <= 1 << 52
-      and reach(last.q, last.r) <= 1 << 52
-      and reach(home.q, home.r) <= 1 << 52
     prove steps_between(start, end) <= 1 << 53
     prove @shortest(start, home).length() <= step
     nearest = start.plus(@shortest(start, home))

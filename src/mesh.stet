@@ -99,14 +99,12 @@ internal proof fn a_cell_contains_what_its_corners_enclose(tops: Tops, cell: Hex
   spec corners = tops.corners(cell)
 
   claim tops.contains(cell, spot)
-      == (is_right_of(corners[0], corners[1], spot)
-        and is_right_of(corners[1], corners[2], spot)
-        and is_right_of(corners[2], corners[3], spot)
-        and is_right_of(corners[3], corners[4], spot)
-        and is_right_of(corners[4], corners[5], spot)
-        and is_right_of(corners[5], corners[0], spot)) by {
-    cases tops
-  }
+    == (is_right_of(corners[0], corners[1], spot)
+      and is_right_of(corners[1], corners[2], spot)
+      and is_right_of(corners[2], corners[3], spot)
+      and is_right_of(corners[3], corners[4], spot)
+      and is_right_of(corners[4], corners[5], spot)
+      and is_right_of(corners[5], corners[0], spot))
 }
 
 spec fn is_right_of(from: Node, to: Node, spot: Spot) -> Bool {

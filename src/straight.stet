@@ -153,6 +153,7 @@ internal proof fn Straight.folds_home(self, rows: Rows, cell: Hex, home: Hex) {
     @folds_laps_home(rows, cell, home, laps)
   }
 
+  // A cell that's inside also folds to itself, so it's its own home.
   prove if rows.holds(cell) { @fold(rows, cell) == cell } by {
     @folds_laps_home(rows, cell, cell, Laps { across: 0, down: 0 })
   }

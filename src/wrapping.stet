@@ -120,8 +120,8 @@ pub proof fn every_hexagon_wraps_the_same_way(plain: Shape, center: Hex, radius:
   } by {
     by_rows = Honeycomb { center: Hex(0, 0), radius, orientation: :by_rows }
     by_columns = Honeycomb { ..by_rows, orientation: :by_columns }
-    by_rows.mirrors(by_columns, a.q - b.q, a.r - b.r)
     by_columns.mirrors(by_rows, a.r - b.r, a.q - b.q)
+    by_rows.mirrors(by_columns, a.q - b.q, a.r - b.r)  // This is the other half of the equality.
   }
 
   a_hexagon_settles_its_rows(plain.rows, plain.orientation.to_rows(center), radius)
@@ -168,15 +168,7 @@ proof fn cells_and_places_settle_neighbors(first: Shape, second: Shape, cell: He
 
   claim first.agrees_on_neighbors(second, cell)
 
-  prove every name: Hex { first.locate(name) == second.locate(name) } by {
-    if first.locate(name) is some(home) {
-      prove second.owns(home) and second.is_same_place(name, home)
-    }
-
-    if second.locate(name) is some(home) {
-      prove first.owns(home) and first.is_same_place(name, home)
-    }
-  }
+  prove every name: Hex { first.locate(name) == second.locate(name) }
 
   prove every direction: Direction {
     first.neighbor(cell, direction) == second.neighbor(cell, direction)

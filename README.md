@@ -1,10 +1,13 @@
 # hexgrid
-Dense storage for maps of hexagonal cells. Pick a rectangle, a triangle, a hexagon or your own rows,
-and get one flat list that's addressed by two slanted axes. It has neighbors, rings, spirals and
-lines, regions that you can turn, mirror and stamp back, and optional wraparound. A layout puts the
+This package stores maps of hexagonal cells, for board games, coverage planners and binned charts.
+You pick a rectangle, a triangle, a hexagon or your own rows, and it keeps a value for each cell in
+one flat list, with no slot wasted. It finds neighbors, rings, spirals and lines, and it can copy a
+region, turn or mirror it, and stamp it back. A map can wrap around at its edges. A layout puts the
 cells at x and y, so that you can draw a map, click on it and bin data into it.
 
-Add it to a program with `stet add PATH/TO/THIS/FOLDER local/hexgrid`.
+## Making a map
+Add the package to a program with `stet add PATH/TO/THIS/FOLDER local/hexgrid`. Then make a `Shape`,
+which says which cells there are, and fill a `Grid`, which holds a value for each of them.
 
 ```stet
 import local/hexgrid { Grid, Hex, Shape, Stagger, Staggered }
@@ -39,6 +42,9 @@ A `Stagger` converts to and from a column and a row, by `from_hex` and `to_hex`.
 `even_rows` for pointed tops, and `odd_columns` or `even_columns` for flat tops.
 
 ## Calls
+A cell's *slot* is its position in a grid's flat list. Slots go row by row, except that they go column
+by column in a rectangle of staggered columns and in a cover with flat tops (see Points).
+
 | Type | What it is | Its calls |
 |-|-|-|
 | `Hex` | A cell of the endless plane | `plus`, `minus`, `step`, `length`, `distance_to`, `neighbors`, `ring`, `spiral`, `line_to`, `rotated`, `mirrored` |
@@ -46,6 +52,9 @@ A `Stagger` converts to and from a column and a row, by `from_hex` and `to_hex`.
 | `Grid<T>` | A value for each cell of a shape | Made by `filled`, `filled_by` and `of_values`. It has `shape`, `get`, `set`, `values`, `each`, `map`, `resized`, `copy_region`, `copy_around`, `stamp`, `bin` |
 | `Region<T>` | Values at offsets from an anchor | Made by `new`, `filled` or a grid. It has `size`, `offsets`, `get`, `set`, `each`, `rotated`, `mirrored` |
 | `Layout` | Where the cells are drawn | Made by `new` and `regular`. It has `tops`, `width`, `height`, `origin`, `center`, `corners`, `cell_under` |
+
+For an outline of your own, give `Shape.of_rows` a `Row` for each r, with its first q as `start` and
+its number of cells as `length`. This page calls those *custom rows*.
 
 A Hex's rings, spirals and lines ignore any map. A Shape's have only the map's cells, each once, and
 take the shortest way around if it wraps. They fail with `OffMap` if a center or an end is off the
@@ -56,21 +65,23 @@ A lookup takes constant time. Beside its values, a grid keeps three numbers for 
 and memory that a map's ring, spiral or line takes are limited by its number of cells, however large
 the radius is or however far apart the ends are.
 
-## Equality
-Two **shapes** are equal if they have the same cells and the same edges joined, and their slots both
-go by rows or both by columns. Slots go by columns in a rectangle of staggered columns and in a cover
-with flat tops, so such a cover never equals a `Shape.hexagon`. Custom rows also need the same `top`
-and the same empty rows, each with the same `start`. To compare just the cells, use
-`Set.of(a.cells()) == Set.of(b.cells())`.
+## Regions and stamps
+A `Region` is a loose piece of a map. It holds values at offsets from an *anchor*, which is the cell
+that it turns around. `copy_around` copies the cells within a radius, and `copy_region` copies those
+at the offsets that you list. `stamp` writes a region with its anchor at a cell of your choice, and
+returns the cells that it didn't write. Those are `outside` if they landed off the map, and
+`overlapping` if they wrapped onto a cell that the same stamp had already written.
 
-Two **regions** are equal if they have equal values at the same offsets, in whatever order those were
-set. A stamp goes in that order, so equal regions may report their cells in different orders, and may
-write different values where a stamp wraps onto itself.
+Offsets and anchors have the type `Offset`, which is a `Hex` that's less than 2^62 steps from (0, 0),
+so that two can be added without overflow. You can pass a plain `Hex` as one, as the example does, but
+the call panics if it's too far out. For a cell that comes from untrusted data, call `Offset.of(cell)`
+first, which returns none if it's too far.
 
 ## Wraparound
-`wrapped` fails unless the table allows it. A single cell counts as both a rectangle and a hexagon,
-and a shape with no cells can't wrap. One from `covering` counts as custom rows, which are on their
-side if the tops are flat.
+`wrapped` joins a shape's opposite edges, so that a step over one arrives at the other. It fails
+unless the edges meet cell for cell, as the table says. A single cell counts as both a rectangle and
+a hexagon, and a shape with no cells can't wrap. One from `covering` counts as custom rows, which are
+on their side if the tops are flat.
 
 | Shape | `:left_right` | `:top_bottom` | `:all_edges` |
 |-|-|-|-|
@@ -145,7 +156,9 @@ fn main() {
 ```
 
 ## Points
-This is a binned chart, from raw points to the corners to draw.
+A `Layout` says where each cell is drawn, and which cell is under a point. This example makes a binned
+chart, from raw points to the corners to draw. Its shape is a *cover*, which has the cells that touch
+a box.
 
 ```stet
 import local/hexgrid { Bounds, Layout, Point, Shape }
@@ -201,7 +214,28 @@ origin in x or 10^12 heights in y. It then has no cell, even on a wrapped map. A
 `LayoutError` unless its width and height are from 10^-280 to 10^280, and its origin is within 10^11
 widths and heights of zero.
 
+## Equality
+Two **shapes** are equal if they have the same cells and the same edges joined, and their slots both
+go by rows or both by columns. So a cover with flat tops never equals a `Shape.hexagon`. Custom rows
+also need the same `top` and the same empty rows, each with the same `start`. To compare just the
+cells, use `Set.of(a.cells()) == Set.of(b.cells())`.
+
+Two **regions** are equal if they have equal values at the same offsets, in whatever order those were
+set. A stamp goes in that order, so equal regions may report their cells in different orders, and may
+write different values where a stamp wraps onto itself.
+
 ## What's proved
+In short, these are proved:
+- Every cell has exactly one slot, and no slot is wasted.
+- A map only wraps if its edges meet cell for cell, and being a neighbor is always mutual.
+- Rings and spirals have just the right cells, and a line skips no cell of the map.
+- Six turns restore a region. A stamp or a resize reports each cell that it doesn't write or keep.
+- Each point is either counted in one cell or reported.
+
+Tests alone check which cells a circle has, how far rounding moves a point, which reason a refused wrap
+gives, and the order of the cells in a ring. Nothing is proved about time or memory. The rest of this
+page has the details.
+
 **Cells and slots**
 - Each shape has just the cells that were asked for. Custom rows are refused only for a negative
   length, more than 2^48 cells or a coordinate beyond 2^48.
@@ -282,13 +316,14 @@ tiny part of a cell is tested, and not proved.
   refused, and ends the program.
 
 ## What's only tested
+These are checked by tests, and aren't proved.
 - Which sizes a rectangle, a triangle or a hexagon accepts, and which failure and message a refused
   call gives.
 - The order of the cells in a ring, a spiral, a region, a list of neighbors or a stamp's report.
 - Which cell a line takes in a tie if both are on the map, and that it's the same in both directions.
 - Which of two equally short ways around a wrapped map is taken.
 - Which shapes are equal, and which regions.
-- What `each` passes to its closure.
+- What `each` passes to its closure, and that `filled_by` calls its own once for each cell, in order.
 - That a resize is quick.
 - That a huge shape is refused, and a wide bay is crossed, in little memory.
 - The numbers in centers, corners and bounds, which layouts are accepted, and which points are usable.
